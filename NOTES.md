@@ -1,0 +1,16 @@
+# Notes
+
+## Open questions about the spec
+- **Where does a received bunch go?** To the back of the cart, and the next bunch moves up to the front. If it took the front bunch's place, the bunches behind could never be traded.
+- **Does an order say how the bunches are arranged?** No. An order is a bouquet: the kinds and their numbers have to be exact, in any arrangement.
+- **Which way does a hatch open?** Every way. It's one square of its cart, and two hatches touch when their squares share an edge, so carts in crossing lanes can trade too.
+- **What if one stop makes several meetings?** The cart that moved swaps once with each of the others, lowest number first.
+
+## Rules that must always hold
+1. Carts never overlap, and never pass through each other.
+2. Flowers are never lost, and none appear from nowhere.
+3. Each new meeting causes exactly one swap, and nothing else causes any.
+4. A cart leaves only with its exact order.
+5. A hint plans from the flowers and positions that I have now. If the search runs out, it says so, and doesn't call the jam hopeless.
+6. Every new jam can be cleared, and its rating comes from its shortest solution.
+7. Undo puts back exactly the carts and flowers that I had before the move.

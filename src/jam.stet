@@ -1,0 +1,116 @@
+// The rules of the puzzle. A Jam only changes by the moves in this module.
+import ./cart { Cart, Coordinate, Square, is_same_bouquet, side }
+
+pub type Jam { pub readonly carts: List<Cart> = [] }
+  // Carts never overlap.
+  claim every i in 0..@carts.size {
+    every j in 0..@carts.size { i == j or are_apart(@carts[i], @carts[j]) }
+  }
+  // A cart that has left stays in the list, with exactly its order on board.
+  claim every each in @carts {
+    if each.has_left { is_same_bouquet(each.bunches, each.order) }
+  }
+
+// Why a move can't be made.
+pub type Refusal = already_left | standing_still | off_the_lane | blocked_by(Size) | wrong_bouquet
+
+spec fn are_apart(a: Cart, b: Cart) -> Bool {
+  every square: Square { not (a.covers(square) and b.covers(square)) }
+}
+
+// Whether no other cart stands on any square that the mover rolls over on its way to this depth.
+spec fn is_way_clear(carts: [Cart], mover: Int, to: Int) -> Bool {
+  require 0 <= mover < carts.size, 0 <= to <= side - carts[mover].length
+
+  every depth in min(carts[mover].depth, to)..max(carts[mover].depth, to) + carts[mover].length {
+    every other in 0..carts.size {
+      other == mover or not carts[other].covers(carts[mover].lane_square(depth))
+    }
+  }
+}
+
+pub fn Jam.new() -> Jam { Jam {} }
+
+pub fn Jam.is_cleared(self) -> Bool {
+  claim result == every each in @carts { each.has_left }
+
+  @carts.all(each => each.has_left)
+}
+
+// Puts another cart in the crossing, or returns false if its squares aren't free.
+pub fn Jam.add(edit self, take newcomer: Cart) -> Bool {
+  require not newcomer.has_left
+
+  for depth in newcomer.depth..newcomer.depth + newcomer.length {
+    if @carts.any(other => other.covers(newcomer.lane_square(depth))) { return false }
+  }
+
+  @carts.push(newcomer)
+  true
+}
+
+// Finds a cart that's in the way if the mover rolls to this depth.
+fn Jam.blocker(self, mover: Size, to: Coordinate) -> Size? {
+  require mover < @carts.size, to <= @carts[mover].max_depth()
+  claim (result is none) == is_way_clear(@carts, mover, to)
+
+  rolling = @carts[mover]
+  for depth in min(rolling.depth, to)..max(rolling.depth, to) + rolling.length {
+    for index, other in @carts {
+      if index != mover and other.covers(rolling.lane_square(depth)) { return index }
+    }
+  }
+
+  none
+}
+
+// Says why the mover can't roll to this depth, or returns none if it can.
+pub fn Jam.obstacle(self, mover: Size, to: Int) -> Refusal? {
+  require mover < @carts.size
+
+  if @carts[mover].has_left { return :already_left }
+  if not 0 <= to <= @carts[mover].max_depth() { return :off_the_lane }
+  :blocked_by(try @blocker(mover, to))
+}
+
+// Rolls a cart along its lane, and stops it at this depth.
+pub fn Jam.slide(edit self, mover: Size, to: Int) {
+  require mover < @carts.size
+  spec start = old @carts[mover]
+  claim succeeds
+    == (not start.has_left
+      and to != start.depth
+      and 0 <= to <= side - start.length
+      and is_way_clear(old @carts, mover, to))
+  claim if fails { self == old self }
+
+  if @obstacle(mover, to) is some(refusal) { fail refusal }
+  if to == @carts[mover].depth { fail Refusal.standing_still }
+  @carts[mover].depth = to
+
+  // Each square that it covers now is one of those that were found to be free.
+  prove every square: Square {
+    if start.depth_of(square) is some(depth) { start.lane_square(depth) == square }
+  }
+}
+
+// Drives a cart out through its gate, without stopping on the way.
+pub fn Jam.leave(edit self, mover: Size) {
+  require mover < @carts.size
+  spec start = old @carts[mover]
+  claim succeeds
+    == (not start.has_left
+      and is_same_bouquet(start.bunches, start.order)
+      and is_way_clear(old @carts, mover, 0))
+  claim if fails { self == old self }
+  claim @carts.size == old @carts.size
+  claim if succeeds {
+    every index, before in old @carts {
+      @carts[index] == Cart { ..before, has_left: before.has_left or index == mover }
+    }
+  }
+
+  if @obstacle(mover, 0) is some(refusal) { fail refusal }
+  if not @carts[mover].has_order() { fail Refusal.wrong_bouquet }
+  @carts[mover].has_left = true
+}

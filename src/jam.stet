@@ -1,5 +1,6 @@
 // The rules of the puzzle. A Jam only changes by the moves in this module.
-import ./cart { Cart, Coordinate, Square, is_same_bouquet, side }
+import ./cart { Cart, Coordinate, Flower, Square, is_same_bouquet, side }
+import ./trading
 
 pub type Jam { pub readonly carts: List<Cart> = [] }
   // Carts never overlap.
@@ -73,8 +74,9 @@ pub fn Jam.obstacle(self, mover: Size, to: Int) -> Refusal? {
   :blocked_by(try @blocker(mover, to))
 }
 
-// Rolls a cart along its lane, and stops it at this depth.
-pub fn Jam.slide(edit self, mover: Size, to: Int) {
+// Rolls a cart along its lane, and stops it at this depth. Returns the carts that it meets there,
+// in the order that it swaps with them.
+pub fn Jam.slide(edit self, mover: Size, to: Int) -> List<Size> {
   require mover < @carts.size
   spec start = old @carts[mover]
   claim succeeds
@@ -83,6 +85,33 @@ pub fn Jam.slide(edit self, mover: Size, to: Int) {
       and 0 <= to <= side - start.length
       and is_way_clear(old @carts, mover, to))
   claim if fails { self == old self }
+  claim @carts.size == old @carts.size
+
+  // Only the mover changes its place, and nobody's order changes.
+  claim if succeeds {
+    every index, before in old @carts {
+      @carts[index] == Cart {
+        ..before,
+        depth: if index == mover { to } else { before.depth },
+        bunches: @carts[index].bunches,
+      }
+    }
+  }
+
+  // The mover swaps exactly once with each cart that it newly meets, and nobody else swaps.
+  claim if succeeds {
+    every index, before in old @carts {
+      result.has(index)
+        == (@carts[mover].touches_hatch_of(@carts[index]) and not start.touches_hatch_of(before))
+    }
+  }
+
+  claim if succeeds { trading.swapped_once_each(old @carts, @carts, mover, result) }
+
+  // Flowers are never lost.
+  claim every flower: Flower {
+    trading.stock(@carts, flower) == trading.stock(old @carts, flower)
+  }
 
   if @obstacle(mover, to) is some(refusal) { fail refusal }
   if to == @carts[mover].depth { fail Refusal.standing_still }
@@ -92,6 +121,12 @@ pub fn Jam.slide(edit self, mover: Size, to: Int) {
   prove every square: Square {
     if start.depth_of(square) is some(depth) { start.lane_square(depth) == square }
   }
+
+  // Every touch is a new meeting. To be beside the same hatch at two depths, the mover would have
+  // had to pass through it.
+  partners = trading.partners_of(@carts, mover)
+  trading.swap_with_each(edit @carts, mover, partners)
+  partners
 }
 
 // Drives a cart out through its gate, without stopping on the way.

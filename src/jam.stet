@@ -12,6 +12,9 @@ pub type Jam { pub readonly carts: List<Cart> = [] }
     if each.has_left { is_same_bouquet(each.bunches, each.order) }
   }
 
+// Either kind counts as one move, however far the cart goes.
+pub type Move = slide(mover: Size, to: Int) | leave(mover: Size)
+
 // Why a move can't be made.
 pub type Refusal = already_left | standing_still | off_the_lane | blocked_by(Size) | wrong_bouquet
 
@@ -27,6 +30,12 @@ spec fn is_way_clear(carts: [Cart], mover: Int, to: Int) -> Bool {
     every other in 0..carts.size {
       other == mover or not carts[other].covers(carts[mover].lane_square(depth))
     }
+  }
+}
+
+pub fn Move.mover(self) -> Size {
+  match self {
+    :slide(mover, _) | :leave(mover) => mover
   }
 }
 
@@ -148,4 +157,24 @@ pub fn Jam.leave(edit self, mover: Size) {
   if @obstacle(mover, 0) is some(refusal) { fail refusal }
   if not @carts[mover].has_order() { fail Refusal.wrong_bouquet }
   @carts[mover].has_left = true
+}
+
+// Makes either kind of move, and returns the carts that the mover met.
+pub fn Jam.play(edit self, move: Move) -> List<Size> {
+  require move.mover() < @carts.size
+  claim @carts.size == old @carts.size
+  claim if fails { self == old self }
+
+  // Flowers are never lost.
+  claim every flower: Flower {
+    trading.stock(@carts, flower) == trading.stock(old @carts, flower)
+  }
+
+  match move {
+    :slide(mover, to) => @slide(mover, to)
+    :leave(mover) => {
+      @leave(mover)
+      []
+    }
+  }
 }

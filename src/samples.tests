@@ -1,6 +1,7 @@
 // Carts and jams that the tests share.
-import ./cart { Cart, Coordinate, Direction, Flower }
-import ./jam { Jam }
+import random
+import ./cart { Cart, Coordinate, Direction, Flower, side }
+import ./jam { Jam, Move }
 
 // Reads flowers by their initials, so "ri" is a rose and then an iris.
 pub fn flowers(initials: Str) -> List<Flower> {
@@ -35,4 +36,45 @@ pub fn jam_of(carts: [Cart]) -> Jam {
   }
 
   built
+}
+
+// A jam with carts wherever they fit. Their flowers are dealt out again as their orders, so it may
+// or may not have a solution.
+pub fn random_jam(edit rng: random.Rng, max_carts: Int) -> Jam {
+  var layout = Jam.new()
+  for _ in 0..200 {
+    if layout.carts.size == max_carts { break }
+    length = rng.between(2, 4)
+    _ = layout.add(Cart {
+      heading: Direction.all[rng.below(4)],
+      lane: rng.below(side),
+      depth: rng.between(0, side - length),
+      length,
+      hatch: rng.below(length),
+      bunches: List.filled_by(length - 1, _ => Flower.all[rng.below(4)]),
+      order: [],
+    })
+  }
+
+  var deck = layout.carts.flat_map(each => each.bunches)
+  rng.shuffle(edit deck)
+  jam_of(layout.carts.map(each => Cart {
+    ..each,
+    order: deck.split_off(deck.size - each.bunches.size),
+  }))
+}
+
+// Every move that the real rules accept, with the jam that it leads to.
+pub fn legal_moves(crossing: Jam) -> List<(Move, Jam)> {
+  var found = List<(Move, Jam)>()
+  for mover in 0..crossing.carts.size {
+    for to in -1..side {
+      move: Move = if to < 0 { :leave(mover) } else { :slide(mover, to) }
+      var next = crossing
+      _ = next.play(move) catch _ { continue }
+      found.push((move, next))
+    }
+  }
+
+  found
 }

@@ -19,7 +19,7 @@ const gone = 7
 type Squares = u32
 
 // What a cart occupies and reaches at one depth.
-data Stop { body: Squares, hatch: Squares, beside_hatch: Squares }
+data Stop { body: Squares, ahead: Squares, hatch: Squares, beside_hatch: Squares }
 
 // What never changes about a cart.
 data Track {
@@ -47,6 +47,7 @@ fn stops_of(take trial: Cart) -> List<Stop> {
     trial.depth = depth
     Stop {
       body: squares_where(square => trial.covers(square)),
+      ahead: squares_where(square => trial.depth_of(square) is some(other) and other < depth),
       hatch: squares_where(square => square == trial.hatch_square()),
       beside_hatch: squares_where(square => square.is_beside(trial.hatch_square())),
     }
@@ -133,26 +134,40 @@ fn Rules.after_slide(self, start: State, mover: Track, to: Int) -> State {
   state
 }
 
-// Calls `visit` with each legal move, and the state that it leads to.
-pub fn Rules.each_move(self, state: State, visit: fn(Move, State)) {
-  var occupied: Squares = 0
+fn Rules.occupied(self, state: State) -> Squares {
+  var squares: Squares = 0
   for track in @tracks {
-    if track.place(state) != gone { occupied |= track.stops[track.place(state)].body }
+    if track.place(state) != gone { squares |= track.stops[track.place(state)].body }
   }
 
+  squares
+}
+
+fn Track.can_leave(self, state: State, occupied: Squares) -> Bool {
+  @place(state) != gone and @has_order(state) and (@stops[@place(state)].ahead & occupied) == 0
+}
+
+// Calls `visit` with each state that follows when one cart leaves.
+pub fn Rules.each_exit(self, state: State, visit: fn(State)) {
+  occupied = @occupied(state)
+  for track in @tracks {
+    if track.can_leave(state, occupied) { visit(track.with_place(state, gone)) }
+  }
+}
+
+// Calls `visit` with each legal move, and the state that it leads to.
+pub fn Rules.each_move(self, state: State, visit: fn(Move, State)) {
+  occupied = @occupied(state)
   for mover, track in @tracks {
     depth = track.place(state)
     if depth == gone { continue }
+    if track.can_leave(state, occupied) { visit(:leave(mover), track.with_place(state, gone)) }
 
     others = occupied ^ track.stops[depth].body
     var nearest = depth, farthest = depth
     while nearest > 0 and (track.stops[nearest - 1].body & others) == 0 { nearest -= 1 }
     while track.stops.get(farthest + 1) is some(stop) and (stop.body & others) == 0 {
       farthest += 1
-    }
-
-    if nearest == 0 and track.has_order(state) {
-      visit(:leave(mover), track.with_place(state, gone))
     }
 
     for to in nearest..=farthest {

@@ -1,0 +1,82 @@
+import random
+import ./samples { cart_at, jam_of, legal_moves, random_jam }
+
+const ample = 1_000_000
+
+// The outer carts need each other's flowers, and can only reach the middle one. That has its order
+// and a clear exit from the start.
+//   A a . . .
+//   . . B b .
+//   C c . . .
+fn courier_jam() -> Jam {
+  jam_of([
+    cart_at(:left, has: "r", wants: "i"),
+    cart_at(:left, lane: 1, depth: 2, has: "l", wants: "l"),
+    cart_at(:left, lane: 2, has: "i", wants: "r"),
+  ])
+}
+
+test "a cart that could leave stays to carry flowers between the others" {
+  :plan(moves) = solve(courier_jam(), ample) else panic("no plan")
+  expect moves[0] is :slide(_, _) and moves.size == plain_shortest(courier_jam())
+}
+
+test "it's a dead end once that cart has left" {
+  var crossing = courier_jam()
+  crossing.leave(1)
+  expect solve(crossing, ample) == :dead_end
+}
+
+test "a search that runs out doesn't report a dead end" {
+  expect solve(courier_jam(), each(0..10)) == :ran_out
+}
+
+test "an empty crossing needs no moves" { expect solve(Jam.new(), 0) == :plan([]) }
+
+test "the check rejects a plan that's unfinished or breaks a rule" {
+  crossing = jam_of([cart_at(:left)])
+  expect clears(crossing, [:slide(0, 1), :leave(0)])
+  expect not clears(crossing, [:slide(0, 1)])
+  expect not clears(crossing, [:slide(0, 4), :leave(0)])
+  expect not clears(crossing, [:leave(0), :leave(1)])
+}
+
+// Tries every move by the real rules, one round for each move of the plan.
+fn plain_shortest(start: Jam) -> Int? {
+  var seen = Set.of([start.carts]), round: List<Jam> = [start], moves = 0
+  while not round.is_empty() {
+    var next_round = List<Jam>()
+    for crossing in round {
+      if crossing.is_cleared() { return moves }
+      for (_, next) in legal_moves(crossing) {
+        if seen.add(next.carts) { next_round.push(next) }
+      }
+    }
+
+    (round, moves) = (next_round, moves + 1)
+  }
+
+  none
+}
+
+test "plans are as short as a plain search's, and dead ends are real" {
+  set_time_limit(120s)
+  var plans = 0, dead_ends = 0
+  for seed in 0..200 {
+    var rng = random.new(seed)
+    crossing = random_jam(edit rng, 2 + seed % 3)
+    match solve(crossing, ample) {
+      :plan(moves) => {
+        expect plain_shortest(crossing) == moves.size
+        plans += 1
+      }
+      :dead_end => {
+        expect plain_shortest(crossing) is none
+        dead_ends += 1
+      }
+      :ran_out => panic("a small jam ran the search out")
+    }
+  }
+
+  expect plans >= 30 and dead_ends >= 30
+}

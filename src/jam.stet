@@ -59,6 +59,16 @@ pub fn Jam.add(edit self, take newcomer: Cart) -> Bool {
   true
 }
 
+// For carts that are known to be apart.
+pub fn Jam.of(carts: [Cart]) -> Jam {
+  var built = Jam.new()
+  for each in carts {
+    if not built.add(each) { panic("the carts overlap") }
+  }
+
+  built
+}
+
 // Finds a cart that's in the way if the mover rolls to this depth.
 fn Jam.blocker(self, mover: Size, to: Coordinate) -> Size? {
   require mover < @carts.size, to <= @carts[mover].max_depth()

@@ -1,10 +1,10 @@
-import ./samples { cart_at, jam_of }
+import ./samples { cart_at }
 
 // In these pictures, a capital is a hatch, and a is the first cart.
 //   . . B A a
 //   . . b . .
 fn blocked_lane() -> Jam {
-  jam_of([cart_at(:left, depth: 3), cart_at(:up, lane: 2, wants: "i")])
+  Jam.of([cart_at(:left, depth: 3), cart_at(:up, lane: 2, wants: "i")])
 }
 
 test "a cart can't be put on top of another" {
@@ -43,7 +43,7 @@ test "a clear exit isn't enough without the order" {
 //   A a a . .
 //   . B b b .
 fn neighbors() -> Jam {
-  jam_of([
+  Jam.of([
     cart_at(:left, has: "ri", wants: "li"),
     cart_at(:left, lane: 1, depth: 1, has: "ld", wants: "ld"),
   ])
@@ -66,7 +66,7 @@ test "rolling past a hatch swaps nothing, even on the way out" {
 }
 
 test "carts that stay together don't swap again until they've parted" {
-  var crossing = jam_of(neighbors().carts + [cart_at(:left, lane: 4)])
+  var crossing = Jam.of(neighbors().carts + [cart_at(:left, lane: 4)])
   _ = crossing.slide(0, 1)
   _ = crossing.slide(2, 1)
   expect crossing.slide(0, 1) fails :standing_still
@@ -80,7 +80,7 @@ test "carts that stay together don't swap again until they've parted" {
 //   . B . D d
 //   . b C c .
 test "one stop can make three meetings, which take turns by number" {
-  var crossing = jam_of([
+  var crossing = Jam.of([
     cart_at(:left, depth: 2, has: "r"),
     cart_at(:up, lane: 1, depth: 1, has: "i"),
     cart_at(:left, lane: 2, depth: 2, has: "l"),

@@ -1,5 +1,5 @@
 import random
-import ./samples { cart_at, jam_of, legal_moves, random_jam }
+import ./samples { cart_at, legal_moves, random_jam }
 
 // Makes random moves, and compares the two sets of rules at every step.
 fn expect_same_rules(take crossing: Jam, edit rng: random.Rng) {
@@ -32,5 +32,5 @@ test "the most carts that a crossing can hold fit in a word" (seed: u8) {
   }
 
   var rng = random.new(seed)
-  expect_same_rules(jam_of(carts), edit rng)
+  expect_same_rules(Jam.of(carts), edit rng)
 }

@@ -29,15 +29,6 @@ pub fn cart_at(
   }
 }
 
-pub fn jam_of(carts: [Cart]) -> Jam {
-  var built = Jam.new()
-  for each in carts {
-    if not built.add(each) { panic("the sample's carts overlap") }
-  }
-
-  built
-}
-
 // A jam with carts wherever they fit. Their flowers are dealt out again as their orders, so it may
 // or may not have a solution.
 pub fn random_jam(edit rng: random.Rng, max_carts: Int) -> Jam {
@@ -58,7 +49,7 @@ pub fn random_jam(edit rng: random.Rng, max_carts: Int) -> Jam {
 
   var deck = layout.carts.flat_map(each => each.bunches)
   rng.shuffle(edit deck)
-  jam_of(layout.carts.map(each => Cart {
+  Jam.of(layout.carts.map(each => Cart {
     ..each,
     order: deck.split_off(deck.size - each.bunches.size),
   }))

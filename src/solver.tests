@@ -1,5 +1,5 @@
 import random
-import ./samples { cart_at, jam_of, legal_moves, random_jam }
+import ./samples { cart_at, legal_moves, random_jam }
 
 const ample = 1_000_000
 
@@ -9,7 +9,7 @@ const ample = 1_000_000
 //   . . B b .
 //   C c . . .
 fn courier_jam() -> Jam {
-  jam_of([
+  Jam.of([
     cart_at(:left, has: "r", wants: "i"),
     cart_at(:left, lane: 1, depth: 2, has: "l", wants: "l"),
     cart_at(:left, lane: 2, has: "i", wants: "r"),
@@ -34,7 +34,7 @@ test "a search that runs out doesn't report a dead end" {
 test "an empty crossing needs no moves" { expect solve(Jam.new(), 0) == :plan([]) }
 
 test "the check rejects a plan that's unfinished or breaks a rule" {
-  crossing = jam_of([cart_at(:left)])
+  crossing = Jam.of([cart_at(:left)])
   expect clears(crossing, [:slide(0, 1), :leave(0)])
   expect not clears(crossing, [:slide(0, 1)])
   expect not clears(crossing, [:slide(0, 4), :leave(0)])

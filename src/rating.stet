@@ -1,0 +1,13 @@
+// How hard a jam is, going by the number of moves in its shortest solution.
+
+pub type Rating = gentle | busy | tangled | gridlock
+
+pub table for_solution(moves: Size) -> Rating {
+  0..=9   => :gentle
+  10..=13 => :busy
+  14..=17 => :tangled
+  else    => :gridlock
+}
+
+expect [9, 10, 13, 14, 17, 18].map(moves => for_solution(moves))
+  == [:gentle, :busy, :busy, :tangled, :tangled, :gridlock]

@@ -69,3 +69,16 @@ pub fn legal_moves(crossing: Jam) -> List<(Move, Jam)> {
 
   found
 }
+
+// The outer carts need each other's flowers, and can only reach the middle one. That has its order
+// and a clear exit from the start.
+//   A a . . .
+//   . . B b .
+//   C c . . .
+pub fn courier_jam() -> Jam {
+  Jam.of([
+    cart_at(:left, has: "r", wants: "i"),
+    cart_at(:left, lane: 1, depth: 2, has: "l", wants: "l"),
+    cart_at(:left, lane: 2, has: "i", wants: "r"),
+  ])
+}

@@ -1,24 +1,11 @@
 import random
-import ./samples { cart_at, legal_moves, random_jam }
+import ./samples { cart_at, courier_jam, legal_moves, random_jam }
 
 const ample = 1_000_000
 
-// The outer carts need each other's flowers, and can only reach the middle one. That has its order
-// and a clear exit from the start.
-//   A a . . .
-//   . . B b .
-//   C c . . .
-fn courier_jam() -> Jam {
-  Jam.of([
-    cart_at(:left, has: "r", wants: "i"),
-    cart_at(:left, lane: 1, depth: 2, has: "l", wants: "l"),
-    cart_at(:left, lane: 2, has: "i", wants: "r"),
-  ])
-}
-
 test "a cart that could leave stays to carry flowers between the others" {
   :plan(moves) = solve(courier_jam(), ample) else panic("no plan")
-  expect moves[0] is :slide(_, _) and moves.size == plain_shortest(courier_jam())
+  expect moves[0] is :slide(_, _) and moves.size == 6 and plain_shortest(courier_jam()) == 6
 }
 
 test "it's a dead end once that cart has left" {

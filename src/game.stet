@@ -1,0 +1,33 @@
+// One attempt at a puzzle, with the history that undo needs.
+import ./generator { Puzzle }
+import ./jam { Jam, Move }
+
+pub type Game {
+  pub readonly puzzle: Puzzle,
+  pub readonly crossing: Jam,
+  pub readonly past: List<Jam> = [],  // the crossing before each move, oldest first
+}
+
+pub fn Game.new(puzzle: Puzzle) -> Game { Game { puzzle, crossing: puzzle.start } }
+
+pub fn Game.moves_made(self) -> Size { @past.size }
+
+// Returns the carts that the mover met. A move that's refused doesn't count.
+pub fn Game.play(edit self, move: Move) -> List<Size> {
+  require move.mover() < @crossing.carts.size
+  claim if fails { self == old self } else { @past == old @past + [old @crossing] }
+
+  before = @crossing
+  partners = @crossing.play(move)
+  @past.push(before)
+  partners
+}
+
+// Returns false if there's no move to take back.
+pub fn Game.undo(edit self) -> Bool {
+  claim result == (old @past.size > 0)
+  claim if result { @past + [@crossing] == old @past } else { self == old self }
+
+  @crossing = @past.pop() else return false
+  true
+}

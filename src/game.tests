@@ -1,0 +1,23 @@
+import ./samples { courier_jam }
+
+fn new_game() -> Game {
+  Game.new(Puzzle { number: 0, start: courier_jam(), shortest: 6 })
+}
+
+test "undo brings back a cart that left, and then the flowers that were swapped" {
+  var attempt = new_game()
+  for move in [Move.slide(2, 2), :slide(2, 0), :slide(0, 2), :leave(0)] { _ = attempt.play(move) }
+  expect attempt.moves_made() == 4
+
+  expect attempt.undo()
+  expect not attempt.crossing.carts[0].has_left and attempt.crossing.carts[0].bunches == [:iris]
+  for _ in 0..3 { expect attempt.undo() }
+  expect not attempt.undo()
+  expect attempt == new_game()
+}
+
+test "a refused move isn't counted" {
+  var attempt = new_game()
+  expect attempt.play(:leave(0)) fails :wrong_bouquet
+  expect attempt.moves_made() == 0
+}

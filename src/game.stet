@@ -8,7 +8,7 @@ pub type Game {
   pub readonly past: List<Jam> = [],  // the crossing before each move, oldest first
 }
 
-pub fn Game.new(puzzle: Puzzle) -> Game { Game { puzzle, crossing: puzzle.start } }
+pub fn Game.new(take puzzle: Puzzle) -> Game { Game { crossing: copy puzzle.start, puzzle } }
 
 pub fn Game.moves_made(self) -> Size { @past.size }
 

@@ -1,0 +1,84 @@
+// The sentences under the board.
+import ./app { App, Swap }
+import ./cart { Cart, Flower }
+import ./game { Game }
+import ./jam { Refusal }
+
+pub fn status(state: App) -> Text {
+  if state.game.crossing.is_cleared() { return victory(state.game) }
+
+  carts = state.game.crossing.carts
+  match state.notice {
+    :quiet => prompt(carts, state.selected)
+    :rolling([]) => "Rolling. Press Space to stop here, where no hatches touch."
+    :rolling(swaps) => "Press Space to stop here and swap {trades(swaps)}."
+    :stopped([]) => "Stopped, with nobody to meet."
+    :stopped(swaps) => "Swapped {trades(swaps)}."
+    :departed(mover) => "Cart {mover + 1} rolls away with {bouquet(carts[mover].bunches)}."
+    :refused(mover, refusal) => explain(refusal, mover + 1, carts[mover])
+    :across_the_lane(mover) => "Cart {mover + 1} only rolls {axis(carts[mover])}."
+    :no_such_cart(index) => "There's no cart {index + 1}."
+    :undone => "Took back a move."
+    :nothing_to_undo => "There's no move to take back."
+  }
+}
+
+fn victory(won: Game) -> Text {
+  (moves, shortest) = (won.moves_made(), won.puzzle.shortest)
+  verdict = if moves == shortest {
+    "There's no shorter way."
+  } else {
+    "It can be done in {shortest}."
+  }
+
+  "Every order delivered in {moves} moves! {verdict}"
+}
+
+fn prompt(carts: [Cart], selected: Size?) -> Text {
+  index = selected
+    else return "Choose a cart by its number. Stop it with its hatch beside another hatch, and the two swap their FRONT bunches."
+  if carts[index].has_order() {
+    "Cart {index + 1} has its order. Roll it {carts[index].heading} through its gate, unless the others still need it."
+  } else {
+    "Cart {index + 1} rolls {axis(carts[index])}. Its order is {bouquet(carts[index].order)}."
+  }
+}
+
+fn explain(refusal: Refusal, number: Int, mover: Cart) -> Text {
+  match refusal {
+    :already_left => "Cart {number} has already left."
+    :standing_still => "Cart {number} is already there."
+    :off_the_lane => "Cart {number} is at the curb. Its gate is the other way."
+    :blocked_by(other) => "Cart {other + 1} is in the way."
+    :wrong_bouquet => "Cart {number} can't leave until it has exactly {bouquet(mover.order)}."
+  }
+}
+
+fn axis(mover: Cart) -> Str {
+  if mover.heading.is_horizontal { "left and right" } else { "up and down" }
+}
+
+fn trades(swaps: [Swap]) -> Text {
+  swaps.map(each => "{each.given} for {each.received} with cart {each.partner + 1}").join(", then ")
+}
+
+fn bouquet(bunches: [Flower]) -> Text {
+  var parts = List<Text>()
+  for flower in Flower.all {
+    count = bunches.count(bunch => bunch == flower)
+    if count > 0 { parts.push(count.with_noun(flower.name, plural(flower))) }
+  }
+
+  last = parts.pop() else return "no flowers"
+  if parts.is_empty() { last } else { "{parts.join(", ")} and {last}" }
+}
+
+expect bouquet([:daisy, :rose, :daisy]) == "1 rose and 2 daisies"
+expect bouquet([:lily, :iris, :rose]) == "1 rose, 1 iris and 1 lily"
+
+table plural(flower: Flower) -> Str {
+  :rose  => "roses"
+  :iris  => "irises"
+  :lily  => "lilies"
+  :daisy => "daisies"
+}

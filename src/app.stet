@@ -3,11 +3,30 @@ import ./cart { Cart, Coordinate, Direction, Flower }
 import ./game { Game }
 import ./generator { Puzzle }
 import ./jam { Jam, Move, Refusal }
+import ./solver
 
-pub type Command = choose(Size) | choose_next | roll(Direction) | stop | put_back | undo | restart
+// A search this long takes a second or two, and about 100 MB.
+const hint_positions = 2_000_000
+
+pub type Command =
+  | choose(Size)
+  | choose_next
+  | roll(Direction)
+  | stop
+  | put_back
+  | undo
+  | restart
+  | hint
+
+// Work that can be slow. A command only asks for it, so that the screen can first say what's going
+// on.
+pub type Job = | find_hint
 
 // One swap, as the cart that moved sees it.
 pub data Swap { partner: Size, given: Flower, received: Flower }
+
+// The first move of a shortest plan, which `moves_to_go` includes.
+pub data Hint { move: Move, swaps: List<Swap>, moves_to_go: Size }
 
 // What the last command did, or why it did nothing.
 pub type Notice =
@@ -20,16 +39,23 @@ pub type Notice =
   | no_such_cart(Size)
   | undone
   | nothing_to_undo
+  | hint(Hint)
+  | dead_end
+  | search_ran_out(positions: Size)
 
 pub type App {
   pub readonly game: Game,
   pub readonly selected: Size? = none,
   pub readonly notice: Notice = :quiet,
+  pub readonly job: Job? = none,
   // How far the selected cart has rolled. The game only hears of it when the cart stops.
   rolled_to: Coordinate? = none,
+  max_hint_positions: Size,
 }
 
-pub fn App.new(take puzzle: Puzzle) -> App { App { game: Game.new(puzzle) } }
+pub fn App.new(take puzzle: Puzzle, max_hint_positions: Size = hint_positions) -> App {
+  App { game: Game.new(puzzle), max_hint_positions }
+}
 
 // The carts as the player sees them, including one that's still rolling.
 pub fn App.shown_carts(self) -> List<Cart> {
@@ -39,7 +65,10 @@ pub fn App.shown_carts(self) -> List<Cart> {
 }
 
 pub fn App.perform(edit self, command: Command) {
-  @notice = :quiet
+  @finish_job()
+
+  // A hint only lasts until the next command, so it can't go stale.
+  last_notice = replace(edit @notice, :quiet)
   match command {
     :choose(index) => @choose(index)
     :choose_next => @choose_next()
@@ -47,7 +76,31 @@ pub fn App.perform(edit self, command: Command) {
     :stop => @stop()
     :put_back => @rolled_to = none
     :undo => @undo()
-    :restart => self = App.new(@game.puzzle)
+    :restart => self = App.new(@game.puzzle, @max_hint_positions)
+    :hint => if last_notice is :hint(shown) { @play(shown.move) } else { @job = :find_hint }
+  }
+}
+
+pub fn App.finish_job(edit self) {
+  job = @job.take() else return
+  match job {
+    :find_hint => @find_hint()
+  }
+}
+
+fn App.find_hint(edit self) {
+  // Asking costs no move, and the search starts from the crossing as it is now.
+  claim @game == old @game
+  claim before solver.solve(searched, _) { searched == old @game.crossing }
+
+  @rolled_to = none
+  match solver.solve(@game.crossing, @max_hint_positions) {
+    :plan(moves) => if moves.first() is some(move) {
+      @selected = move.mover()
+      @notice = :hint(Hint { move, swaps: foresee(@game.crossing, move), moves_to_go: moves.size })
+    }
+    :dead_end => @notice = :dead_end
+    :ran_out => @notice = :search_ran_out(@max_hint_positions)
   }
 }
 

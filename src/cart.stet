@@ -15,6 +15,15 @@ pub table Direction | is_horizontal: Bool {
   down              | false
 }
 
+pub fn Direction.opposite(self) -> Direction {
+  match self {
+    :left => :right
+    :right => :left
+    :up => :down
+    :down => :up
+  }
+}
+
 // Columns count from the left, and rows from the top.
 pub data Square { column: Coordinate, row: Coordinate }
 

@@ -6,7 +6,7 @@ import ./board
 import ./wording
 
 const page_width = 80
-const page_height = 22
+const page_height = 23
 
 const bindings: List<(tui.Key, Command)> = [
   (:left, :roll(:left)),
@@ -19,6 +19,7 @@ const bindings: List<(tui.Key, Command)> = [
   (:escape, :put_back),
   (:char('u'), :undo),
   (:backspace, :undo),
+  (:char('h'), :hint),
   (:char('r'), :restart),
 ]
 
@@ -37,6 +38,7 @@ pub fn show(edit state: App) {
     }
   })
 
+  if state.job is not none and ui.every("job", 1ms) { state.finish_job() }
   if ui.is_pressed(:char('q')) { ui.quit() }
 }
 
@@ -46,12 +48,12 @@ fn page(edit state: App) {
     board.draw(edit frame, state.shown_carts(), state.selected)
   })
 
-  ui.column(height: :fixed(2), () => ui.text(wording.status(state), style: Style { bold: true }))
+  ui.column(height: :fixed(3), () => ui.text(wording.status(state), style: Style { bold: true }))
   ui.label(
     "1-{state.game.crossing.carts.size}/Tab choose   Arrows roll   Space stop   Esc put back   u undo",
     style: Style { dim: true },
   )
-  ui.label("r restart   q quit", style: Style { dim: true })
+  ui.label("h hint   r restart   q quit", style: Style { dim: true })
   handle_keys(edit state)
 }
 

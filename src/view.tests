@@ -22,6 +22,8 @@ fn type_keys(edit state: App, keys: Str) -> Text {
       .replace("<", "\x1b[D"),
     uses_alt: false,
   )
+  _ = render(edit session, edit state)
+  session.advance(1s)
   render(edit session, edit state)
 }
 
@@ -66,8 +68,40 @@ test "clearing the jam compares the moves with the shortest way" {
 }
 
 test "a window that's too small says so, and takes no key but q" {
-  var state = courier_app(), session = ui.Session.new(each((79, 22), (80, 21)))
+  var state = courier_app(), session = ui.Session.new(each((79, 23), (80, 22)))
   session.send_keys("1q")
-  expect render(edit session, edit state).contains("needs 80 columns and 22 rows")
+  expect render(edit session, edit state).contains("needs 80 columns and 23 rows")
   expect state.selected is none and session.has_quit()
+}
+
+test "a hint names a move and its swap, and a second h plays it" {
+  hint = "Hint: roll cart 1 right 2 squares and stop, to swap rose for lily with cart 2."
+  expect screen_after("h").contains(hint) and screen_after("h").contains("moves 0")
+  expect screen_after("hh") == screen_after("1>> ")
+  expect screen_after("hh".repeat(6)).contains("There's no shorter way.")
+  expect screen_after("hh".repeat(7)) == screen_after("hh".repeat(6))
+}
+
+test "a hint plans from the flowers and places as they are now" {
+  expect screen_after("h3>> h")
+    .contains("roll cart 2 left 2 squares and stop, to swap iris for rose")
+  expect screen_after("1>> 2<< 1<< h").contains("roll cart 1 left through its gate. 3 to go")
+  expect screen_after("3>> huh") == screen_after("h")
+  expect screen_after("3>h") == screen_after("h")
+}
+
+test "a hint says when a cart left too soon" {
+  expect screen_after("2<<<h").contains("There's no way to fill every order from here.")
+}
+
+test "a hint says when the search ran out" {
+  var state = App.new(courier_app().game.puzzle, max_hint_positions: 5)
+  screen = type_keys(edit state, "h")
+  expect screen.contains("The search ran out after 5 positions") and not screen.contains("no way")
+}
+
+test "the screen says that it's searching before it starts" {
+  var state = courier_app(), session = ui.Session.new((80, 24))
+  session.send_keys("h")
+  expect render(edit session, edit state).contains("Looking for a way out")
 }

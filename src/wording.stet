@@ -1,10 +1,11 @@
 // The sentences under the board.
-import ./app { App, Swap }
+import ./app { App, Hint, Swap }
 import ./cart { Cart, Flower }
 import ./game { Game }
 import ./jam { Refusal }
 
 pub fn status(state: App) -> Text {
+  if state.job is some(:find_hint) { return "Looking for a way out…" }
   if state.game.crossing.is_cleared() { return victory(state.game) }
 
   carts = state.game.crossing.carts
@@ -20,6 +21,9 @@ pub fn status(state: App) -> Text {
     :no_such_cart(index) => "There's no cart {index + 1}."
     :undone => "Took back a move."
     :nothing_to_undo => "There's no move to take back."
+    :hint(hint) => advice(hint, carts[hint.move.mover()])
+    :dead_end => "There's no way to fill every order from here. Press u to take back a move."
+    :search_ran_out(positions) => "The search ran out after {positions.with_commas()} positions, so there's no hint. There may still be a way: make a move or take one back, and ask again."
   }
 }
 
@@ -42,6 +46,20 @@ fn prompt(carts: [Cart], selected: Size?) -> Text {
   } else {
     "Cart {index + 1} rolls {axis(carts[index])}. Its order is {bouquet(carts[index].order)}."
   }
+}
+
+fn advice(hint: Hint, mover: Cart) -> Text {
+  action = match hint.move {
+    :leave(_) => "{mover.heading} through its gate"
+    :slide(_, to) => {
+      direction = if to < mover.depth { mover.heading } else { mover.heading.opposite() }
+      "{direction} {(to - mover.depth).abs().with_noun("square", "squares")} and stop"
+    }
+  }
+
+  purpose = if hint.swaps.is_empty() { "" } else { ", to swap {trades(hint.swaps)}" }
+  rest = "{hint.moves_to_go} to go; h plays it."
+  "Hint: roll cart {hint.move.mover() + 1} {action}{purpose}. {rest}"
 }
 
 fn explain(refusal: Refusal, number: Int, mover: Cart) -> Text {

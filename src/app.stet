@@ -3,6 +3,7 @@ import ./cart { Cart, Coordinate, Direction, Flower }
 import ./game { Game }
 import ./generator { Puzzle }
 import ./jam { Jam, Move, Refusal }
+import ./rating { Rating }
 import ./solver
 
 // A search this long takes a second or two, and about 100 MB.
@@ -17,10 +18,13 @@ pub type Command =
   | undo
   | restart
   | hint
+  | new_jam(Challenge)
+
+pub type Challenge = easier | same | harder
 
 // Work that can be slow. A command only asks for it, so that the screen can first say what's going
 // on.
-pub type Job = | find_hint
+pub type Job = find_hint | make_jam(Rating, number: u32)
 
 // One swap, as the cart that moved sees it.
 pub data Swap { partner: Size, given: Flower, received: Flower }
@@ -65,7 +69,8 @@ pub fn App.shown_carts(self) -> List<Cart> {
 }
 
 pub fn App.perform(edit self, command: Command) {
-  @finish_job()
+  // A key that's held down skips through the jams without waiting for each to be made.
+  if command is not :new_jam(_) { @finish_job() }
 
   // A hint only lasts until the next command, so it can't go stale.
   last_notice = replace(edit @notice, :quiet)
@@ -78,6 +83,7 @@ pub fn App.perform(edit self, command: Command) {
     :undo => @undo()
     :restart => self = App.new(@game.puzzle, @max_hint_positions)
     :hint => if last_notice is :hint(shown) { @play(shown.move) } else { @job = :find_hint }
+    :new_jam(challenge) => @ask_for_jam(challenge)
   }
 }
 
@@ -85,7 +91,24 @@ pub fn App.finish_job(edit self) {
   job = @job.take() else return
   match job {
     :find_hint => @find_hint()
+    :make_jam(wanted, number) =>
+      self = App.new(generator.generate(wanted, number), @max_hint_positions)
   }
+}
+
+fn App.ask_for_jam(edit self, challenge: Challenge) {
+  (latest, number) = match @job {
+    some(:make_jam(asked, asked_number)) => (asked, asked_number)
+    else => (@game.puzzle.rating(), @game.puzzle.number)
+  }
+
+  wanted = match challenge {
+    :easier => rating.easier(latest)
+    :same => latest
+    :harder => rating.harder(latest)
+  }
+
+  @job = :make_jam(wanted, number +% 1)  // After the last number comes 0.
 }
 
 fn App.find_hint(edit self) {

@@ -8,10 +8,19 @@ import terminal
 import extra/term_ui as ui
 import ./app { App }
 import ./generator
+import ./rating { Rating }
 import ./view
 
 // A sliding block puzzle, in which carts trade flowers until each can leave with its order.
-data Options is cli.Cli {}
+data Options {
+  rating: Rating = :gentle,  // how hard the first jam is
+  jam: u32?,                 // the first jam's number, which is otherwise random
+}
+
+Options is cli.Cli { rating as "--rating", jam as "--jam NUMBER" }
+
+// A random jam's number is kept short, so that it's easy to pass on.
+const random_jam_count = 100_000
 
 // How long the program has to finish after a signal such as SIGTERM.
 const time_to_stop = 5s
@@ -31,8 +40,9 @@ fn run_on_screen(edit app: App) -> ui.Ending {
 }
 
 fn main() -> u8 {
-  _ = cli.read<Options>("carts") catch e { return cli.report(e) }
-  var app = App.new(generator.generate(:gentle, 1))
+  options = cli.read<Options>("carts") catch e { return cli.report(e) }
+  number = options.jam else u32(Random.below(random_jam_count))
+  var app = App.new(generator.generate(options.rating, number))
   ending = run_on_screen(edit app) catch e {
     return io.report(1, "carts: can't use the terminal: {e}")
   }

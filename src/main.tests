@@ -1,10 +1,12 @@
 // These tests run the real main on a fake terminal. Time is simulated, so waiting takes no time.
+import clock { FakeRandom }
 import sockets { FakeSignals }
 import system { FakeEnv, FakeLog, FakeStdin, FakeStdout }
 import unix { FakeTerminal }
 
 with Env = FakeEnv.new(),
   Log = FakeLog.new(),
+  Random = FakeRandom.new(),
   Signals = FakeSignals.new(),
   Stdin = FakeStdin { input: [], stays_open: true },
   Stdout, Console = FakeStdout.new(),
@@ -35,4 +37,17 @@ test "the terminal is put back after SIGTERM" {
 test "it says so if there's no terminal" {
   Terminal.attached = false
   expect main() == 1 and Log.lines.any(line => line.contains("can't use the terminal"))
+}
+
+test "the options choose the first jam" {
+  run_as_written()
+  Env.arguments = ["--rating", "busy", "--jam", "3"]
+  Stdin.after(1s, "q")
+  expect main() == 0 and Stdout.out.contains("Jam 3 · busy")
+}
+
+test "a rating or a number that doesn't exist is refused" {
+  run_as_written()
+  Env.arguments = [each("--rating=easy", "--jam=-1", "--jam=4294967296")]
+  expect main() == 2
 }

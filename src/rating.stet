@@ -9,5 +9,17 @@ pub table for_solution(moves: Size) -> Rating {
   else    => :gridlock
 }
 
+pub table harder(rating: Rating) -> Rating {
+  :gentle               => :busy
+  :busy                 => :tangled
+  :tangled or :gridlock => :gridlock
+}
+
+pub table easier(rating: Rating) -> Rating {
+  :gentle or :busy => :gentle
+  :tangled         => :busy
+  :gridlock        => :tangled
+}
+
 expect [9, 10, 13, 14, 17, 18].map(moves => for_solution(moves))
   == [:gentle, :busy, :busy, :tangled, :tangled, :gridlock]

@@ -21,6 +21,10 @@ const bindings: List<(tui.Key, Command)> = [
   (:backspace, :undo),
   (:char('h'), :hint),
   (:char('r'), :restart),
+  (:char('n'), :new_jam(:same)),
+  (:char('+'), :new_jam(:harder)),
+  (:char('='), :new_jam(:harder)),
+  (:char('-'), :new_jam(:easier)),
 ]
 
 // This runs again after every key or timer, so only a handler may change the state.
@@ -53,7 +57,10 @@ fn page(edit state: App) {
     "1-{state.game.crossing.carts.size}/Tab choose   Arrows roll   Space stop   Esc put back   u undo",
     style: Style { dim: true },
   )
-  ui.label("h hint   r restart   q quit", style: Style { dim: true })
+  ui.label("h hint   r restart   n new jam   + harder   - easier   q quit", style: Style {
+    dim: true,
+  })
+
   handle_keys(edit state)
 }
 

@@ -105,3 +105,18 @@ test "the screen says that it's searching before it starts" {
   session.send_keys("h")
   expect render(edit session, edit state).contains("Looking for a way out")
 }
+
+test "n, + and - start the next jam, with no moves or hint left over" {
+  var state = courier_app()
+  expect type_keys(edit state, "1>> hn").contains("Jam 2 · gentle")
+  expect state == App.new(generator.generate(:gentle, 2))
+  expect type_keys(edit state, "+").contains("Jam 3 · busy")
+  expect type_keys(edit state, "n").contains("Jam 4 · busy")
+  expect type_keys(edit state, "+++-").contains("Jam 8 · tangled")
+  expect type_keys(edit state, "---").contains("Jam 11 · gentle")
+}
+
+test "a key that's typed while a jam is being made applies to that jam" {
+  var state = App.new(Puzzle { ..courier_app().game.puzzle, number: u32.max_value() })
+  expect type_keys(edit state, "n5").contains("Jam 0 ·") and state.selected == 4
+}

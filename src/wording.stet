@@ -6,6 +6,7 @@ import ./jam { Refusal }
 
 pub fn status(state: App) -> Text {
   if state.job is some(:find_hint) { return "Looking for a way out…" }
+  if state.job is some(:make_jam(wanted, _)) { return "Wedging carts into a {wanted} jam…" }
   if state.game.crossing.is_cleared() { return victory(state.game) }
 
   carts = state.game.crossing.carts
@@ -35,7 +36,7 @@ fn victory(won: Game) -> Text {
     "It can be done in {shortest}."
   }
 
-  "Every order delivered in {moves} moves! {verdict}"
+  "Every order delivered in {moves} moves! {verdict}\nPress n for another jam, or + for a harder one."
 }
 
 fn prompt(carts: [Cart], selected: Size?) -> Text {

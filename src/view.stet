@@ -3,6 +3,7 @@ import extra/term_ui as ui
 import extra/tui { Style }
 import ./app { App, Command }
 import ./board
+import ./orders
 import ./wording
 
 const page_width = 80
@@ -48,8 +49,13 @@ pub fn show(edit state: App) {
 
 fn page(edit state: App) {
   title_line(state)
-  ui.canvas(height: :fixed(board.height), (edit frame) => {
-    board.draw(edit frame, state.shown_carts(), state.selected)
+  carts = state.shown_carts()
+  ui.row(height: :fixed(board.height), gap: 1, () => {
+    ui.canvas(
+      width: :fixed(board.width),
+      (edit frame) => board.draw(edit frame, carts, state.selected),
+    )
+    ui.column(width: :fill, () => orders.show(carts, state.selected))
   })
 
   ui.column(height: :fixed(3), () => ui.text(wording.status(state), style: Style { bold: true }))

@@ -120,3 +120,17 @@ test "a key that's typed while a jam is being made applies to that jam" {
   var state = App.new(Puzzle { ..courier_app().game.puzzle, number: u32.max_value() })
   expect type_keys(edit state, "n5").contains("Jam 0 ·") and state.selected == 4
 }
+
+test "the list of orders follows the flowers" {
+  expect screen_after("").contains("1 wants ❋iris") and screen_after("").contains("ready to leave")
+  expect screen_after("1>> ").contains("has   lily")
+  expect not screen_after("1>> ").contains("ready to leave")
+  expect screen_after("2<<<").contains("2 ✓ delivered ❀")
+}
+
+test "the longest order fits beside the board" {
+  start = Jam.of([cart_at(:left, has: "ddl", wants: "ddd")])
+  var state = App.new(Puzzle { number: 1, start, shortest: 1 })
+  screen = type_keys(edit state, "")
+  expect screen.contains("wants ❁daisy ❁daisy ❁daisy") and screen.contains("daisy, daisy, lily")
+}

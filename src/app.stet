@@ -19,6 +19,7 @@ pub type Command =
   | restart
   | hint
   | new_jam(Challenge)
+  | toggle_rules
 
 pub type Challenge = easier | same | harder
 
@@ -52,6 +53,7 @@ pub type App {
   pub readonly selected: Size? = none,
   pub readonly notice: Notice = :quiet,
   pub readonly job: Job? = none,
+  pub readonly shows_rules: Bool = false,
   // How far the selected cart has rolled. The game only hears of it when the cart stops.
   rolled_to: Coordinate? = none,
   max_hint_positions: Size,
@@ -72,7 +74,7 @@ pub fn App.perform(edit self, command: Command) {
   // A key that's held down skips through the jams without waiting for each to be made.
   if command is not :new_jam(_) { @finish_job() }
 
-  // A hint only lasts until the next command, so it can't go stale.
+  // A hint goes with any command that could move a cart, so it can't go stale.
   last_notice = replace(edit @notice, :quiet)
   match command {
     :choose(index) => @choose(index)
@@ -84,6 +86,7 @@ pub fn App.perform(edit self, command: Command) {
     :restart => self = App.new(@game.puzzle, @max_hint_positions)
     :hint => if last_notice is :hint(shown) { @play(shown.move) } else { @job = :find_hint }
     :new_jam(challenge) => @ask_for_jam(challenge)
+    :toggle_rules => (@shows_rules, @notice) = (not @shows_rules, last_notice)
   }
 }
 

@@ -22,6 +22,7 @@ const bindings: List<(tui.Key, Command)> = [
   (:backspace, :undo),
   (:char('h'), :hint),
   (:char('r'), :restart),
+  (:char('?'), :toggle_rules),
   (:char('n'), :new_jam(:same)),
   (:char('+'), :new_jam(:harder)),
   (:char('='), :new_jam(:harder)),
@@ -63,11 +64,25 @@ fn page(edit state: App) {
     "1-{state.game.crossing.carts.size}/Tab choose   Arrows roll   Space stop   Esc put back   u undo",
     style: Style { dim: true },
   )
-  ui.label("h hint   r restart   n new jam   + harder   - easier   q quit", style: Style {
+  ui.label("h hint   r restart   n new jam   + harder   - easier   ? rules   q quit", style: Style {
     dim: true,
   })
 
   handle_keys(edit state)
+  if state.shows_rules { rules_dialog(edit state) }
+}
+
+fn rules_dialog(edit state: App) {
+  ui.dialog("rules", "Flower Carts at the Crossing", width: :fixed(74), gap: 1, () => {
+    ui.text(wording.rules)
+    ui.label("Press any key to go back.", style: Style { dim: true })
+  })
+
+  ui.intercept_keys(event => {
+    if event is not :key(_, :plain) { return false }
+    state.perform(:toggle_rules)
+    true
+  })
 }
 
 fn title_line(state: App) {

@@ -134,3 +134,9 @@ test "the longest order fits beside the board" {
   screen = type_keys(edit state, "")
   expect screen.contains("wants ❁daisy ❁daisy ❁daisy") and screen.contains("daisy, daisy, lily")
 }
+
+test "? shows the rules, and the next key only closes them" {
+  expect screen_after("?").contains("between carts that can never meet.")
+  expect screen_after(each("??", "?1", "?n", "?q", "?\x1b")) == screen_after("")
+  expect screen_after("h??") == screen_after("h")
+}

@@ -1,8 +1,25 @@
-// The sentences under the board.
+// What the program says to the player.
 import ./app { App, Hint, Swap }
 import ./cart { Cart, Flower }
 import ./game { Game }
 import ./jam { Refusal }
+
+pub const rules = """
+  Get every cart out through its gate, carrying exactly its order.
+
+  Choose a cart by its number, roll it along its lane with the arrows,
+  and press Space to stop. That's one move, however far it rolled.
+
+  The striped square with the number is the cart's hatch. When a cart
+  stops with its hatch next to another hatch, the two swap once. Each
+  gives its FRONT bunch, and puts the new one at the back. Rolling
+  past doesn't count. To swap again, they have to part and meet again.
+  A cart that meets several at once starts with the lowest number.
+
+  A cart with its order, in any arrangement, can roll out of the gate
+  that it points at. But it may have to stay a while, to carry flowers
+  between carts that can never meet.
+  """
 
 pub fn status(state: App) -> Text {
   if state.job is some(:find_hint) { return "Looking for a way out…" }

@@ -36,7 +36,6 @@ pub data Hint { move: Move, swaps: List<Swap>, moves_to_go: Size }
 // What the last command did, or why it did nothing.
 pub type Notice =
   | quiet
-  | rolling(List<Swap>)  // what a stop here would cause
   | stopped(List<Swap>)
   | departed(Size)
   | refused(mover: Size, Refusal)
@@ -69,6 +68,9 @@ pub fn App.shown_carts(self) -> List<Cart> {
   if @pending_slide() is some(:slide(mover, to)) { carts[mover].depth = to }
   carts
 }
+
+// The swaps that a stop would cause now, or none if no cart is rolling.
+pub fn App.coming_swaps(self) -> List<Swap>? { foresee(@game.crossing, try @pending_slide()) }
 
 pub fn App.perform(edit self, command: Command) {
   // A key that's held down skips through the jams without waiting for each to be made.
@@ -162,11 +164,8 @@ fn App.roll(edit self, direction: Direction) {
     @play(:leave(mover))
   } else if @game.crossing.obstacle(mover, to) is some(refusal) {
     @notice = :refused(mover, refusal)
-  } else if to == depth {
-    @rolled_to = none
   } else {
-    @rolled_to = to
-    @notice = :rolling(foresee(@game.crossing, :slide(mover, to)))
+    @rolled_to = if to == depth { none } else { to }
   }
 }
 

@@ -140,3 +140,8 @@ test "? shows the rules, and the next key only closes them" {
   expect screen_after(each("??", "?1", "?n", "?q", "?\x1b")) == screen_after("")
   expect screen_after("h??") == screen_after("h")
 }
+
+test "a rolling cart's swap is still announced after a key is refused" {
+  screen = screen_after("1>> 2<< 1<<<")
+  expect screen.contains("Cart 1 can't leave") and screen.contains("and swap lily for iris")
+}

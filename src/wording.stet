@@ -26,11 +26,20 @@ pub fn status(state: App) -> Text {
   if state.job is some(:make_jam(wanted, _)) { return "Wedging carts into a {wanted} jam…" }
   if state.game.crossing.is_cleared() { return victory(state.game) }
 
+  swaps = state.coming_swaps() else return news(state)
+  offer = if swaps.is_empty() {
+    "Press Space to stop here, with nobody to meet."
+  } else {
+    "Press Space to stop here and swap {trades(swaps)}."
+  }
+
+  if state.notice is :quiet { offer } else { "{news(state)}\n{offer}" }
+}
+
+fn news(state: App) -> Text {
   carts = state.game.crossing.carts
   match state.notice {
     :quiet => prompt(carts, state.selected)
-    :rolling([]) => "Rolling. Press Space to stop here, where no hatches touch."
-    :rolling(swaps) => "Press Space to stop here and swap {trades(swaps)}."
     :stopped([]) => "Stopped, with nobody to meet."
     :stopped(swaps) => "Swapped {trades(swaps)}."
     :departed(mover) => "Cart {mover + 1} rolls away with {bouquet(carts[mover].bunches)}."

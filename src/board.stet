@@ -101,6 +101,19 @@ fn draw_street(edit frame: Frame) {
   }
 }
 
+// The crossing blooms once it's clear.
+fn draw_flower_bed(edit frame: Frame) {
+  for row in 0..side {
+    for column in 0..side {
+      flower = Flower.all[(row + column) % Flower.all.size]
+      (middle, top) = area_of(Square { column, row }).middle_of_edge(:up)
+      petals = Style { color: petal_color(flower), background: cobbles }
+      frame.put(middle - 2, top + 1, "{blossom(flower)} ".repeat(3), petals)
+      frame.put(middle - 1, top + 2, "\u{2572}│\u{2571}", Style { ..petals, color: ready })
+    }
+  }
+}
+
 // A gate is barred until a cart that's bound for it has its order.
 fn draw_gate(edit frame: Frame, bound: Cart, is_open: Bool) {
   style = Style { color: if is_open { ready } else { wood }, background: cobbles, bold: is_open }
@@ -146,6 +159,7 @@ fn draw_cart(edit frame: Frame, shown: Cart, number: Int, is_selected: Bool) {
 
 pub fn draw(edit frame: Frame, carts: [Cart], selected: Size?) {
   draw_street(edit frame)
+  if carts.all(each => each.has_left) { draw_flower_bed(edit frame) }
   for index, shown in carts {
     if shown.has_left { continue }
 

@@ -31,3 +31,9 @@ test "carts are drawn with their hatches, bunches and gates" {
     """
   expect frame.text().lines() == picture.lines()
 }
+
+test "a clear crossing has flowers on every square" {
+  var frame = Frame.new((width, height))
+  draw(edit frame, [Cart { ..cart_at(:left), has_left: true }], none)
+  expect frame.text().count("\u{2572}│\u{2571}") == 25 and frame.text().contains("✿ ✿ ✿    ❋ ❋ ❋")
+}

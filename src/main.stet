@@ -1,4 +1,4 @@
-// carts
+// carts [RATING [NUMBER]]
 //
 // Plays Flower Carts at the Crossing on the terminal.
 import cli
@@ -17,7 +17,7 @@ data Options {
   jam: u32?,                 // the first jam's number, which is otherwise random
 }
 
-Options is cli.Cli { rating as "--rating", jam as "--jam NUMBER" }
+Options is cli.Cli { rating as "RATING", jam as "NUMBER" }
 
 // A random jam's number is kept short, so that it's easy to pass on.
 const random_jam_count = 100_000

@@ -39,15 +39,15 @@ test "it says so if there's no terminal" {
   expect main() == 1 and Log.lines.any(line => line.contains("can't use the terminal"))
 }
 
-test "the options choose the first jam" {
+test "the arguments choose the first jam" {
   run_as_written()
-  Env.arguments = ["--rating", "busy", "--jam", "3"]
+  Env.arguments = ["busy", "3"]
   Stdin.after(1s, "q")
   expect main() == 0 and Stdout.out.contains("Jam 3 · busy")
 }
 
 test "a rating or a number that doesn't exist is refused" {
   run_as_written()
-  Env.arguments = [each("--rating=easy", "--jam=-1", "--jam=4294967296")]
+  Env.arguments = each("easy", "busy -1", "busy 4294967296").words().map(word => "{word}")
   expect main() == 2
 }

@@ -1,6 +1,5 @@
 // Types into the built program, PROGRAM, on a terminal of its own, and checks what it draws.
-//
-// Keep this to starting, a key or two and quitting. Test whole screens with a ui.Session.
+// It clears one of the largest jams by hints, which also shows that the searches are quick enough.
 import exec
 import net
 import settings
@@ -25,13 +24,18 @@ fn main() {
     input_permit: exec.any_input(),
   }
 
-  // To pass arguments, write "{program} ARG" in place of `program`.
-  :started(child) = exec.start(program, options) else panic("it didn't start")
+  :started(child) = exec.start("{program} gridlock 9", options) else panic("it didn't start")
   terminal = Exec.stream(child, :input) else panic("it has no terminal")
   var screen = tui.Pane.new(80, 24, 0)
-  wait_for(terminal, edit screen, "Choose a cart")
-  terminal.add("1".bytes)
-  wait_for(terminal, edit screen, "Cart 1")
+  wait_for(terminal, edit screen, "Jam 9 · gridlock · shortest 20")
+  terminal.add("3\x1b[C ".bytes)
+  wait_for(terminal, edit screen, "Swapped rose for daisy with cart 1, then rose for iris")
+  terminal.add("u".bytes)
+  wait_for(terminal, edit screen, "Took back a move.")
+  terminal.add("hh".repeat(20).bytes)
+  wait_for(terminal, edit screen, "Every order delivered in 20 moves!")
+  terminal.add("n".bytes)
+  wait_for(terminal, edit screen, "Jam 10 · gridlock")
   terminal.add("q".bytes)
 
   // Read to the end, since it can't end while the terminal's buffer is full.

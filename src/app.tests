@@ -1,0 +1,104 @@
+// Plays at random, and checks each command against the rules as the spec words them. The geometry
+// here is written afresh, since the claims share cart.stet's with the code.
+import random
+import ./samples { random_jam }
+
+// A cart's squares as (column, row), nose first.
+fn squares(of: Cart) -> List<(Int, Int)> {
+  if of.has_left { return [] }
+
+  List.filled_by(of.length, behind => match of.heading {
+    :left => (of.depth + behind, of.lane)
+    :right => (4 - of.depth - behind, of.lane)
+    :up => (of.lane, of.depth + behind)
+    :down => (of.lane, 4 - of.depth - behind)
+  })
+}
+
+fn are_meeting(a: Cart, b: Cart) -> Bool {
+  (x, y) = squares(a).get(a.hatch) else return false
+  hatch = squares(b).get(b.hatch) else return false
+  [(x - 1, y), (x + 1, y), (x, y - 1), (x, y + 1)].has(hatch)
+}
+
+fn loads_after_new_meetings(before: [Cart], after: [Cart]) -> List<List<Flower>> {
+  var loads = before.map(each => copy each.bunches)
+  for a in 0..before.size {
+    for b in a + 1..before.size {
+      if are_meeting(after[a], after[b]) and not are_meeting(before[a], before[b]) {
+        (from_a, from_b) = (loads[a].remove(0), loads[b].remove(0))
+        loads[a].push(from_b)
+        loads[b].push(from_a)
+      }
+    }
+  }
+
+  loads
+}
+
+fn sorted(bunches: [Flower]) -> List<Flower> { bunches.sorted_by(bunch => Int(bunch)) }
+
+fn random_command(edit rng: random.Rng) -> Command {
+  match rng.below(20) {
+    0..=10 => :roll(Direction.all[rng.below(4)])
+    11..=13 => :choose(rng.below(7))
+    14 => :choose_next
+    15 => :stop
+    16 => :put_back
+    17 => :undo
+    else => :hint
+  }
+}
+
+test "the rules hold whatever the player does" (seed: u32) {
+  var rng = random.new(seed)
+  start = random_jam(edit rng, 3 + Int(seed) % 4)
+  var state = App.new(Puzzle { number: 0, start, shortest: 0 }, max_hint_positions: 100)
+  var history: List<Jam> = [start]
+  for _ in 0..150 {
+    command = random_command(edit rng)
+    state.perform(command)
+
+    now = state.game.crossing
+    latest = history[history.size - 1]
+    if state.notice is :undone {
+      _ = history.pop()
+      expect history.last() == now
+    } else if now != latest {
+      expect now.carts.map(each => copy each.bunches)
+        == loads_after_new_meetings(latest.carts, now.carts)
+      history.push(copy now)
+    }
+
+    shown = state.shown_carts()
+    taken = shown.flat_map(each => squares(each))
+    expect Set.of(taken).size == taken.size and taken.all(((x, y)) => 0 <= x < 5 and 0 <= y < 5)
+    expect sorted(shown.flat_map(each => each.bunches))
+      == sorted(start.carts.flat_map(each => each.bunches))
+    expect shown.all(each => not each.has_left or sorted(each.bunches) == sorted(each.order))
+    expect state.game.moves_made() == history.size - 1
+  }
+}
+
+test "after any detour, hints count down one by one until the jam is cleared" {
+  number: u32 = each(1, 2, 3, 4, 5, 6)
+  var state = App.new(generator.generate(:gentle, number)), rng = random.new(number)
+  for _ in 0..100 { state.perform(random_command(edit rng)) }
+
+  var to_go: Int? = none
+  while not state.game.crossing.is_cleared() {
+    state.perform(:put_back)
+    state.perform(:hint)
+    state.finish_job()
+    if state.notice is :hint(hint) {
+      expect to_go is none or to_go == hint.moves_to_go
+      to_go = hint.moves_to_go - 1
+      state.perform(:hint)
+    } else {
+      expect state.notice is :dead_end and to_go is none and state.game.moves_made() > 0
+      state.perform(:undo)
+    }
+  }
+
+  expect to_go == 0
+}

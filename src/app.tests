@@ -85,6 +85,12 @@ test "after any detour, hints count down one by one until the jam is cleared" {
   var state = App.new(generator.generate(:gentle, number)), rng = random.new(number)
   for _ in 0..100 { state.perform(random_command(edit rng)) }
 
+  // Driving off every cart that can go is the usual way into a dead end.
+  for index, each in state.shown_carts() {
+    state.perform(:choose(index))
+    for _ in 0..4 { state.perform(:roll(each.heading)) }
+  }
+
   var to_go: Int? = none
   while not state.game.crossing.is_cleared() {
     state.perform(:put_back)

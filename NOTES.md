@@ -14,3 +14,11 @@
 5. A hint plans from the flowers and positions that I have now. If the search runs out, it says so, and doesn't call the jam hopeless.
 6. Every new jam can be cleared, and its rating comes from its shortest solution.
 7. Undo puts back exactly the carts and flowers that I had before the move.
+
+## Other rules
+- Choosing a cart stops one that's rolling, with any swaps that causes. Undo and a hint put it back instead.
+- A hint's search gives up after 2,000,000 positions.
+- Restarting or making a new jam can't be undone, and nothing is saved between runs.
+- A new jam has 5, 6, 7 or 8 carts, by its rating, in at least two lengths from 2 to 4. No hatches touch at the start, most carts lack their order, and some cart has to make way for another.
+- Jams are numbered from 0 to 4,294,967,295. A new one takes the next number, and 0 follows the last.
+- In a window that's too small, the game says so and waits. It can still be quit.

@@ -13,7 +13,7 @@ import ./view
 
 // A sliding block puzzle, in which carts trade flowers until each can leave with its order.
 data Options {
-  rating: Rating = :gentle,  // how hard the first jam is
+  rating: Rating = :gentle,  // gentle (the default), busy, tangled or gridlock
   jam: u32?,                 // the first jam's number, which is otherwise random
 }
 

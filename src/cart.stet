@@ -1,4 +1,5 @@
 // One flower cart: where it stands, what it carries and what it has to deliver.
+import ./geometry
 
 // The crossing is this many squares each way.
 pub const side = 5
@@ -49,6 +50,7 @@ pub fn Cart.max_depth(self) -> Coordinate { side - @length }
 // The square at this depth in the cart's lane.
 pub fn Cart.lane_square(self, depth: Coordinate) -> Square {
   claim @depth_of(result) == depth
+  claim geometry.contains(geometry.stretch(self, depth, depth), result)
 
   match @heading {
     :left => Square { column: depth, row: @lane }
@@ -70,16 +72,21 @@ pub fn Cart.depth_of(self, square: Square) -> Coordinate? {
 }
 
 pub fn Cart.covers(self, square: Square) -> Bool {
+  claim result == (not @has_left and geometry.contains(geometry.body(self), square))
+
   not @has_left and @depth_of(square) is some(depth) and @depth <= depth < @depth + @length
 }
 
 pub fn Cart.hatch_square(self) -> Square {
   claim @has_left or @covers(result)
+  claim geometry.contains(geometry.hatch(self), result)
 
   @lane_square(@depth + @hatch)
 }
 
 pub fn Cart.touches_hatch_of(self, other: Cart) -> Bool {
+  claim result == geometry.are_meeting(self, other)
+
   not @has_left and not other.has_left and @hatch_square().is_beside(other.hatch_square())
 }
 

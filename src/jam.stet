@@ -1,5 +1,6 @@
 // The rules of the puzzle. A Jam only changes by the moves in this module.
-import ./cart { Cart, Coordinate, Flower, Square, is_same_bouquet, side }
+import ./cart { Cart, Coordinate, Flower, is_same_bouquet, side }
+import ./geometry { are_apart, are_meeting, is_way_clear, stands_in, stretch }
 import ./trading
 
 pub type Jam { pub readonly carts: List<Cart> = [] }
@@ -17,21 +18,6 @@ pub type Move = slide(mover: Size, to: Int) | leave(mover: Size)
 
 // Why a move can't be made.
 pub type Refusal = already_left | standing_still | off_the_lane | blocked_by(Size) | wrong_bouquet
-
-spec fn are_apart(a: Cart, b: Cart) -> Bool {
-  every square: Square { not (a.covers(square) and b.covers(square)) }
-}
-
-// Whether no other cart stands on any square that the mover rolls over on its way to this depth.
-spec fn is_way_clear(carts: [Cart], mover: Int, to: Int) -> Bool {
-  require 0 <= mover < carts.size, 0 <= to <= side - carts[mover].length
-
-  every depth in min(carts[mover].depth, to)..max(carts[mover].depth, to) + carts[mover].length {
-    every other in 0..carts.size {
-      other == mover or not carts[other].covers(carts[mover].lane_square(depth))
-    }
-  }
-}
 
 pub fn Move.mover(self) -> Size {
   match self {
@@ -75,7 +61,14 @@ fn Jam.blocker(self, mover: Size, to: Coordinate) -> Size? {
   claim (result is none) == is_way_clear(@carts, mover, to)
 
   rolling = @carts[mover]
-  for depth in min(rolling.depth, to)..max(rolling.depth, to) + rolling.length {
+  nearest = min(rolling.depth, to)
+  for depth in nearest..max(rolling.depth, to) + rolling.length {
+    invariant every index, other in @carts {
+      index == mover
+        or depth == nearest
+        or not stands_in(other, stretch(rolling, nearest, depth - 1))
+    }
+
     for index, other in @carts {
       if index != mover and other.covers(rolling.lane_square(depth)) { return index }
     }
@@ -121,7 +114,7 @@ pub fn Jam.slide(edit self, mover: Size, to: Int) -> List<Size> {
   claim if succeeds {
     every index, before in old @carts {
       result.has(index)
-        == (@carts[mover].touches_hatch_of(@carts[index]) and not start.touches_hatch_of(before))
+        == (are_meeting(@carts[mover], @carts[index]) and not are_meeting(start, before))
     }
   }
 
@@ -135,11 +128,6 @@ pub fn Jam.slide(edit self, mover: Size, to: Int) -> List<Size> {
   if @obstacle(mover, to) is some(refusal) { fail refusal }
   if to == @carts[mover].depth { fail Refusal.standing_still }
   @carts[mover].depth = to
-
-  // Each square that it covers now is one of those that were found to be free.
-  prove every square: Square {
-    if start.depth_of(square) is some(depth) { start.lane_square(depth) == square }
-  }
 
   // Every touch is a new meeting. To be beside the same hatch at two depths, the mover would have
   // had to pass through it.

@@ -1,5 +1,6 @@
 // Who meets whom, and how their bunches change hands.
 import ./cart { Cart, Flower }
+import ./geometry { are_meeting }
 
 // How many bunches of this flower there are, including those that have been driven away.
 pub spec fn stock(carts: [Cart], flower: Flower) -> Int {
@@ -32,7 +33,7 @@ spec fn is_rising(indexes: [Size]) -> Bool {
 pub fn partners_of(carts: [Cart], mover: Size) -> List<Size> {
   require mover < carts.size
   claim every partner in result { partner < carts.size and partner != mover }
-  claim every index, other in carts { result.has(index) == carts[mover].touches_hatch_of(other) }
+  claim every index, other in carts { result.has(index) == are_meeting(carts[mover], other) }
   claim is_rising(result)
 
   var partners = List<Size>()

@@ -1,6 +1,6 @@
 // One attempt at a puzzle, with the history that undo needs.
 import ./generator { Puzzle }
-import ./jam { Jam, Move }
+import ./jam { Jam, Move, is_legal, was_made }
 
 pub type Game {
   pub readonly puzzle: Puzzle,
@@ -15,6 +15,8 @@ pub fn Game.moves_made(self) -> Size { @past.size }
 // Returns the carts that the mover met. A move that's refused doesn't count.
 pub fn Game.play(edit self, move: Move) -> List<Size> {
   require move.mover() < @crossing.carts.size
+  claim succeeds == is_legal(old @crossing.carts, move)
+  claim if succeeds { was_made(move, old @crossing.carts, @crossing.carts, result) }
   claim if fails { self == old self } else { @past == old @past + [old @crossing] }
 
   before = @crossing

@@ -19,6 +19,66 @@ pub type Move = slide(mover: Size, to: Int) | leave(mover: Size)
 // Why a move can't be made.
 pub type Refusal = already_left | standing_still | off_the_lane | blocked_by(Size) | wrong_bouquet
 
+// Whether the rules allow this move.
+pub spec fn is_legal(carts: [Cart], move: Move) -> Bool {
+  match move {
+    :slide(mover, to) => mover < carts.size
+      and not carts[mover].has_left
+      and to != carts[mover].depth
+      and 0 <= to <= side - carts[mover].length
+      and is_way_clear(carts, mover, to)
+    :leave(mover) => mover < carts.size
+      and not carts[mover].has_left
+      and is_same_bouquet(carts[mover].bunches, carts[mover].order)
+      and is_way_clear(carts, mover, 0)
+  }
+}
+
+// Whether this move has been made, with swaps between the mover and `partners`, and nothing else.
+pub spec fn was_made(move: Move, before: [Cart], after: [Cart], partners: [Size]) -> Bool {
+  if after.size != before.size { return false }
+
+  match move {
+    :slide(mover, to) => mover < before.size
+      // Only the mover changes its place, and nobody's order changes.
+      and after[mover].depth == to
+      and (every index, was in before {
+        after[index].length == was.length
+          and after[index]
+            == Cart { ..was, depth: after[index].depth, bunches: after[index].bunches }
+          and (index == mover or after[index].depth == was.depth)
+      })
+      // It swaps exactly once with each cart that it newly meets, lowest number first.
+      and (every partner in partners { partner < before.size })
+      and (every index, was in before {
+        partners.has(index)
+          == (are_meeting(after[mover], after[index]) and not are_meeting(before[mover], was))
+      })
+      and trading.is_rising(partners)
+      and trading.swapped_once_each(before, after, mover, partners)
+    :leave(mover) => partners.size == 0 and every index, was in before {
+      after[index] == Cart { ..was, has_left: was.has_left or index == mover }
+    }
+  }
+}
+
+// No meeting goes without its swap, whichever two carts it's between and whatever the move.
+pub proof fn no_meeting_is_missed(
+  move: Move,
+  before: Jam,
+  after: Jam,
+  partners: [Size],
+  a: Size,
+  b: Size,
+) {
+  require was_made(move, before.carts, after.carts, partners)
+  require a < before.carts.size, b < before.carts.size
+  require are_meeting(after.carts[a], after.carts[b]),
+    not are_meeting(before.carts[a], before.carts[b])
+  claim (a == move.mover() and partners.count_of(b) == 1)
+    or (b == move.mover() and partners.count_of(a) == 1)
+}
+
 pub fn Move.mover(self) -> Size {
   match self {
     :slide(mover, _) | :leave(mover) => mover
@@ -90,35 +150,14 @@ pub fn Jam.obstacle(self, mover: Size, to: Int) -> Refusal? {
 // in the order that it swaps with them.
 pub fn Jam.slide(edit self, mover: Size, to: Int) -> List<Size> {
   require mover < @carts.size
-  spec start = old @carts[mover]
-  claim succeeds
-    == (not start.has_left
-      and to != start.depth
-      and 0 <= to <= side - start.length
-      and is_way_clear(old @carts, mover, to))
-  claim if fails { self == old self }
+  claim succeeds == is_legal(old @carts, :slide(mover, to))
+  claim if fails {
+    self == old self
+  } else {
+    was_made(:slide(mover, to), old @carts, @carts, result)
+  }
+
   claim @carts.size == old @carts.size
-
-  // Only the mover changes its place, and nobody's order changes.
-  claim if succeeds {
-    every index, before in old @carts {
-      @carts[index] == Cart {
-        ..before,
-        depth: if index == mover { to } else { before.depth },
-        bunches: @carts[index].bunches,
-      }
-    }
-  }
-
-  // The mover swaps exactly once with each cart that it newly meets, and nobody else swaps.
-  claim if succeeds {
-    every index, before in old @carts {
-      result.has(index)
-        == (are_meeting(@carts[mover], @carts[index]) and not are_meeting(start, before))
-    }
-  }
-
-  claim if succeeds { trading.swapped_once_each(old @carts, @carts, mover, result) }
 
   // Flowers are never lost.
   claim every flower: Flower {
@@ -139,18 +178,9 @@ pub fn Jam.slide(edit self, mover: Size, to: Int) -> List<Size> {
 // Drives a cart out through its gate, without stopping on the way.
 pub fn Jam.leave(edit self, mover: Size) {
   require mover < @carts.size
-  spec start = old @carts[mover]
-  claim succeeds
-    == (not start.has_left
-      and is_same_bouquet(start.bunches, start.order)
-      and is_way_clear(old @carts, mover, 0))
-  claim if fails { self == old self }
+  claim succeeds == is_legal(old @carts, :leave(mover))
+  claim if fails { self == old self } else { was_made(:leave(mover), old @carts, @carts, []) }
   claim @carts.size == old @carts.size
-  claim if succeeds {
-    every index, before in old @carts {
-      @carts[index] == Cart { ..before, has_left: before.has_left or index == mover }
-    }
-  }
 
   if @obstacle(mover, 0) is some(refusal) { fail refusal }
   if not @carts[mover].has_order() { fail Refusal.wrong_bouquet }
@@ -160,8 +190,9 @@ pub fn Jam.leave(edit self, mover: Size) {
 // Makes either kind of move, and returns the carts that the mover met.
 pub fn Jam.play(edit self, move: Move) -> List<Size> {
   require move.mover() < @carts.size
+  claim succeeds == is_legal(old @carts, move)
+  claim if fails { self == old self } else { was_made(move, old @carts, @carts, result) }
   claim @carts.size == old @carts.size
-  claim if fails { self == old self }
 
   // Flowers are never lost.
   claim every flower: Flower {

@@ -23,7 +23,7 @@ pub spec fn swapped_once_each(before: [Cart], after: [Cart], mover: Int, partner
     })
 }
 
-spec fn is_rising(indexes: [Size]) -> Bool {
+pub spec fn is_rising(indexes: [Size]) -> Bool {
   every later in 0..indexes.size {
     every earlier in 0..later { indexes[earlier] < indexes[later] }
   }

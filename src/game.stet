@@ -1,14 +1,33 @@
 // One attempt at a puzzle, with the history that undo needs.
 import ./generator { Puzzle }
-import ./jam { Jam, Move, is_legal, was_made }
+import ./jam { Jam, Move, is_legal, is_same_jam, leads_to, was_made }
 
 pub type Game {
   pub readonly puzzle: Puzzle,
   pub readonly crossing: Jam,
   pub readonly past: List<Jam> = [],  // the crossing before each move, oldest first
 }
+  // However long the game goes on, no flower is lost and no order changes.
+  claim is_same_jam(@crossing, @puzzle.start)
+  claim every earlier in @past { is_same_jam(earlier, @puzzle.start) }
+  // The history goes from the puzzle's start to the crossing, by one legal move at a time.
+  claim if @past.size == 0 {
+    @crossing == @puzzle.start
+  } else {
+    @past[0] == @puzzle.start and is_one_move(@past[@past.size - 1], @crossing)
+  }
+  claim every turn in 1..@past.size { is_one_move(@past[turn - 1], @past[turn]) }
+  claim every method { @puzzle == old @puzzle }
 
-pub fn Game.new(take puzzle: Puzzle) -> Game { Game { crossing: copy puzzle.start, puzzle } }
+spec fn is_one_move(before: Jam, after: Jam) -> Bool {
+  any move: Move { leads_to(before, move, after) }
+}
+
+pub fn Game.new(take puzzle: Puzzle) -> Game {
+  claim result.puzzle == old puzzle and result.past.size == 0
+
+  Game { crossing: copy puzzle.start, puzzle }
+}
 
 pub fn Game.moves_made(self) -> Size { @past.size }
 

@@ -62,6 +62,21 @@ pub spec fn was_made(move: Move, before: [Cart], after: [Cart], partners: [Size]
   }
 }
 
+// Whether the rules allow this move, and it turns one crossing into the other.
+pub spec fn leads_to(before: Jam, move: Move, after: Jam) -> Bool {
+  is_legal(before.carts, move)
+    and any partners: List<Size> { was_made(move, before.carts, after.carts, partners) }
+}
+
+// Whether both crossings have the same flowers, and the same carts with the same orders.
+pub spec fn is_same_jam(a: Jam, b: Jam) -> Bool {
+  a.carts.size == b.carts.size
+    and (every index, each in a.carts { each.order == b.carts[index].order })
+    and every flower: Flower {
+      trading.stock(a.carts, flower) == trading.stock(b.carts, flower)
+    }
+}
+
 // No meeting goes without its swap, whichever two carts it's between and whatever the move.
 pub proof fn no_meeting_is_missed(
   move: Move,

@@ -68,6 +68,17 @@ pub spec fn leads_to(before: Jam, move: Move, after: Jam) -> Bool {
     and any partners: List<Size> { was_made(move, before.carts, after.carts, partners) }
 }
 
+// Whether the rules allow each of these moves in turn, and every cart has left at the end.
+pub spec fn is_solution(crossing: Jam, moves: [Move]) -> Bool {
+  if moves.size == 0 {
+    return every each in crossing.carts { each.has_left }
+  }
+
+  any next: Jam {
+    leads_to(crossing, moves[0], next) and is_solution(next, moves[1..])
+  }
+}
+
 // Whether both crossings have the same flowers, and the same carts with the same orders.
 pub spec fn is_same_jam(a: Jam, b: Jam) -> Bool {
   a.carts.size == b.carts.size
@@ -111,6 +122,7 @@ pub fn Jam.is_cleared(self) -> Bool {
 // Puts another cart in the crossing, or returns false if its squares aren't free.
 pub fn Jam.add(edit self, take newcomer: Cart) -> Bool {
   require not newcomer.has_left
+  claim @carts == if result { old @carts + [old newcomer] } else { old @carts }
 
   for depth in newcomer.depth..newcomer.depth + newcomer.length {
     if @carts.any(other => other.covers(newcomer.lane_square(depth))) { return false }
@@ -122,6 +134,8 @@ pub fn Jam.add(edit self, take newcomer: Cart) -> Bool {
 
 // For carts that are known to be apart.
 pub fn Jam.of(carts: [Cart]) -> Jam {
+  claim result.carts == carts
+
   var built = Jam.new()
   for each in carts {
     if not built.add(each) { panic("the carts overlap") }

@@ -1,5 +1,5 @@
 // Finds a shortest way to clear a jam.
-import ./jam { Jam, Move }
+import ./jam { Jam, Move, is_solution }
 import ./packed { Rules, State }
 
 pub type Outcome =
@@ -55,7 +55,11 @@ fn explore(crossing: Jam, max_positions: Size) -> Outcome {
 
 // Whether the real rules accept each of these moves, and every cart has left at the end.
 pub fn clears(take crossing: Jam, moves: [Move]) -> Bool {
-  for move in moves {
+  claim if result { is_solution(old crossing, moves) }
+
+  for turn, move in moves {
+    invariant if is_solution(crossing, moves[turn..]) { is_solution(old crossing, moves) }
+
     if move.mover() >= crossing.carts.size { return false }
     _ = crossing.play(move) catch _ { return false }
   }
@@ -65,7 +69,7 @@ pub fn clears(take crossing: Jam, moves: [Move]) -> Bool {
 
 // Gives up once it has seen more than `max_positions` arrangements of carts and flowers.
 pub fn solve(crossing: Jam, max_positions: Size) -> Outcome {
-  claim if result is :plan(moves) { clears(crossing, moves) }
+  claim if result is :plan(moves) { is_solution(crossing, moves) }
 
   outcome = explore(crossing, max_positions)
   if outcome is :plan(moves) and not clears(crossing, moves) {

@@ -2,7 +2,7 @@
 import ./cart { Cart, Coordinate, Direction, Flower }
 import ./game { Game }
 import ./generator { Puzzle }
-import ./jam { Jam, Move, Refusal }
+import ./jam { Jam, Move, Refusal, is_legal, is_solution, leads_to, was_made }
 import ./rating { Rating }
 import ./solver
 
@@ -57,6 +57,33 @@ pub type App {
   rolled_to: Coordinate? = none,
   max_hint_positions: Size,
 }
+  // What a search said is only shown while it's still the answer, and no cart is rolling.
+  claim if is_from_search(@notice) {
+    reports_search(@notice, @game.crossing, @max_hint_positions) and @rolled_to is none
+  }
+  // A cart only rolls to where it may stop.
+  claim if @selected is some(mover) { mover < @game.crossing.carts.size }
+  claim if @rolled_to is some(to) {
+    @selected is some(mover) and is_legal(@game.crossing.carts, :slide(mover, to))
+  }
+  claim every method { @max_hint_positions == old @max_hint_positions }
+
+spec fn is_from_search(notice: Notice) -> Bool {
+  notice is :hint(_) | :dead_end | :search_ran_out(_)
+}
+
+// Whether the notice gives the answer of a search from this crossing.
+spec fn reports_search(notice: Notice, crossing: Jam, max_positions: Size) -> Bool {
+  match solver.solve(crossing, max_positions) {
+    :plan(moves) => notice is :hint(hint)
+      and is_solution(crossing, moves)
+      and moves.first() == hint.move
+      and moves.size == hint.moves_to_go
+      and hint.swaps == foresee(crossing, hint.move)
+    :dead_end => notice is :dead_end
+    :ran_out => notice == :search_ran_out(max_positions)
+  }
+}
 
 pub fn App.new(take puzzle: Puzzle, max_hint_positions: Size = hint_positions) -> App {
   App { game: Game.new(puzzle), max_hint_positions }
@@ -73,6 +100,11 @@ pub fn App.shown_carts(self) -> List<Cart> {
 pub fn App.coming_swaps(self) -> List<Swap>? { foresee(@game.crossing, try @pending_slide()) }
 
 pub fn App.perform(edit self, command: Command) {
+  // Asking again plays the move that's shown, which the rules always accept.
+  claim if command is :hint and old @notice is :hint(shown) and old @job is none {
+    leads_to(old @game.crossing, shown.move, @game.crossing)
+  }
+
   // A key that's held down skips through the jams without waiting for each to be made.
   if command is not :new_jam(_) { @finish_job() }
 
@@ -121,6 +153,9 @@ fn App.find_hint(edit self) {
   claim @game == old @game
   claim before solver.solve(searched, _) { searched == old @game.crossing }
 
+  // There's always an answer, unless every cart has left.
+  claim is_from_search(@notice) or @game.crossing.is_cleared()
+
   @rolled_to = none
   match solver.solve(@game.crossing, @max_hint_positions) {
     :plan(moves) => if moves.first() is some(move) {
@@ -155,6 +190,8 @@ fn App.choose_next(edit self) {
 }
 
 fn App.roll(edit self, direction: Direction) {
+  require @notice is :quiet
+
   mover = @selected else return
   Cart { heading, depth, .. } = @game.crossing.carts[mover]
   to = (@rolled_to else depth) + if direction == heading { -1 } else { 1 }
@@ -174,6 +211,12 @@ fn App.stop(edit self) {
 }
 
 fn App.play(edit self, move: Move) {
+  claim if is_legal(old @game.crossing.carts, move) {
+    leads_to(old @game.crossing, move, @game.crossing)
+  } else {
+    @game == old @game
+  }
+
   before = @game.crossing
   partners = @game.play(move) catch refusal {
     @notice = :refused(move.mover(), refusal)
@@ -204,7 +247,18 @@ fn swaps_between(before: Jam, after: Jam, partners: [Size]) -> List<Swap> {
 
 // The swaps that a legal move would cause.
 fn foresee(crossing: Jam, move: Move) -> List<Swap> {
+  proved require is_legal(crossing.carts, move)
+  claim any after: Jam {
+    was_made(move, crossing.carts, after.carts, result.map(each => each.partner))
+      and every each in result {
+        crossing.carts[each.partner].bunches.first() == each.received
+          and after.carts[each.partner].bunches.last() == each.given
+      }
+  }
+
   var after = copy crossing
   partners = after.play(move) catch _ { panic("the move should have been legal") }
-  swaps_between(crossing, after, partners)
+  swaps = swaps_between(crossing, after, partners)
+  prove swaps.map(each => each.partner) == partners
+  swaps
 }

@@ -90,6 +90,44 @@ test "a hint plans from the flowers and places as they are now" {
   expect screen_after("3>h") == screen_after("h")
 }
 
+// The keys that a player would type to do as the hint on this screen says.
+fn keys_for_hint(screen: Str, crossing: Jam) -> Text {
+  (_, some(advice)) = screen.cut_text("Hint: roll cart ") else panic("no hint is shown")
+  [number, direction, distance, ..] = advice.words().list() else panic("the hint is cut short")
+  arrow = match direction {
+    "left" => "<"
+    "right" => ">"
+    "up" => "^"
+    "down" => "v"
+    else => panic("no such direction")
+  }
+
+  if distance.to_int() is some(squares) { return "{number}{arrow.repeat(squares)} " }
+
+  mover = (number.to_int() else panic("no such cart")) - 1
+  "{number}{arrow.repeat(crossing.carts[mover].depth + 1)}"
+}
+
+test "doing as the hints say is the same as playing them, and clears the jam" {
+  var state = App.new(generator.generate(:busy, each(1, 2, 3)))
+  for to_go in reverse 1..=state.game.puzzle.shortest {
+    screen = type_keys(edit state, "h")
+    keys = keys_for_hint(screen, state.game.crossing)
+    advice = wording.status(state)
+    expect advice.contains(" {to_go} to go")
+
+    var played = copy state
+    expect type_keys(edit played, "h") == type_keys(edit state, keys) and played == state
+    if wording.status(state).strip_prefix("Swapped ") is some(trades) {
+      expect advice.contains(", to swap {trades}")
+    } else {
+      expect not advice.contains("swap")
+    }
+  }
+
+  expect state.game.crossing.is_cleared()
+}
+
 test "a hint says when a cart left too soon" {
   expect screen_after("2<<<h").contains("There's no way to fill every order from here.")
 }

@@ -22,6 +22,18 @@ pub const rules = """
   """
 
 pub fn status(state: App) -> Text {
+  // Unless there's work under way, the screen gives the search's answer. App claims that this is
+  // for the current flowers and positions.
+  spec carts = state.game.crossing.carts
+  claim if state.job is none and not state.game.crossing.is_cleared() {
+    match state.notice {
+      :hint(hint) => result == advice(hint, carts[hint.move.mover()])
+      :dead_end => result.starts_with("There's no way")
+      :search_ran_out(_) => result.starts_with("The search ran out")
+      else => true
+    }
+  }
+
   if state.job is some(:find_hint) { return "Looking for a way out…" }
   if state.job is some(:make_jam(wanted, _)) { return "Wedging carts into a {wanted} jam…" }
   if state.game.crossing.is_cleared() { return victory(state.game) }

@@ -2,6 +2,7 @@
 import ./cart { Cart, Coordinate, Direction, Flower }
 import ./game { Game }
 import ./generator { Puzzle }
+import ./geometry { are_apart }
 import ./jam { Jam, Move, Refusal, is_legal, is_solution, leads_to, was_made }
 import ./rating { Rating }
 import ./solver
@@ -85,12 +86,27 @@ spec fn reports_search(notice: Notice, crossing: Jam, max_positions: Size) -> Bo
   }
 }
 
+// Whether just this move has been made, and can be undone.
+spec fn has_played(before: Game, move: Move, after: Game) -> Bool {
+  leads_to(before.crossing, move, after.crossing) and after.past == before.past + [before.crossing]
+}
+
 pub fn App.new(take puzzle: Puzzle, max_hint_positions: Size = hint_positions) -> App {
   App { game: Game.new(puzzle), max_hint_positions }
 }
 
 // The carts as the player sees them, including one that's still rolling.
 pub fn App.shown_carts(self) -> List<Cart> {
+  claim result.size == @game.crossing.carts.size
+  claim every index, each in @game.crossing.carts {
+    result[index] == Cart { ..each, depth: result[index].depth }
+  }
+
+  // Carts don't overlap on the screen either.
+  claim every i in 0..result.size {
+    every j in 0..result.size { i == j or are_apart(result[i], result[j]) }
+  }
+
   var carts = @game.crossing.carts
   if @pending_slide() is some(:slide(mover, to)) { carts[mover].depth = to }
   carts
@@ -100,9 +116,32 @@ pub fn App.shown_carts(self) -> List<Cart> {
 pub fn App.coming_swaps(self) -> List<Swap>? { foresee(@game.crossing, try @pending_slide()) }
 
 pub fn App.perform(edit self, command: Command) {
-  // Asking again plays the move that's shown, which the rules always accept.
-  claim if command is :hint and old @notice is :hint(shown) and old @job is none {
-    leads_to(old @game.crossing, shown.move, @game.crossing)
+  spec was = old @game
+  spec pending = (old self).pending_slide()
+
+  // What each command does to the game. If a job is waiting, it's finished first.
+  claim if old @job is none {
+    match command {
+      :stop => if pending is some(move) { has_played(was, move, @game) } else { @game == was }
+      :choose(_) | :choose_next =>
+        @game == was or (pending is some(move) and has_played(was, move, @game))
+      :roll(direction) => @game == was
+        or (old @selected is some(mover)
+          and direction == was.crossing.carts[mover].heading
+          and has_played(was, :leave(mover), @game))
+      :hint => if old @notice is :hint(shown) {
+        has_played(was, shown.move, @game)
+      } else {
+        @game == was and @job is some(:find_hint)
+      }
+      :undo => if pending is none and was.past.size > 0 {
+        @game.past + [@game.crossing] == was.past
+      } else {
+        @game == was
+      }
+      :restart => @game.crossing == was.puzzle.start and @game.past.size == 0
+      :put_back | :new_jam(_) | :toggle_rules => @game == was
+    }
   }
 
   // A key that's held down skips through the jams without waiting for each to be made.
@@ -192,6 +231,26 @@ fn App.choose_next(edit self) {
 fn App.roll(edit self, direction: Direction) {
   require @notice is :quiet
 
+  // An arrow along the lane takes the cart one square, or out, whenever the rules allow that.
+  claim if old @selected is some(chosen) {
+    rolling = (old @game.crossing.carts)[chosen]
+    at = (old @rolled_to) else rolling.depth
+    next = if direction == rolling.heading {
+      at - 1
+    } else if direction == rolling.heading.opposite() {
+      at + 1
+    } else {
+      at
+    }
+
+    if next < 0 and is_legal(old @game.crossing.carts, :leave(chosen)) {
+      has_played(old @game, :leave(chosen), @game)
+    } else {
+      is_allowed = next == rolling.depth or is_legal(@game.crossing.carts, :slide(chosen, next))
+      @game == old @game and (@rolled_to else rolling.depth) == if is_allowed { next } else { at }
+    }
+  }
+
   mover = @selected else return
   Cart { heading, depth, .. } = @game.crossing.carts[mover]
   to = (@rolled_to else depth) + if direction == heading { -1 } else { 1 }
@@ -212,7 +271,7 @@ fn App.stop(edit self) {
 
 fn App.play(edit self, move: Move) {
   claim if is_legal(old @game.crossing.carts, move) {
-    leads_to(old @game.crossing, move, @game.crossing)
+    has_played(old @game, move, @game)
   } else {
     @game == old @game
   }

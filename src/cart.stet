@@ -17,6 +17,8 @@ pub table Direction | is_horizontal: Bool {
 }
 
 pub fn Direction.opposite(self) -> Direction {
+  claim result != self and result.is_horizontal == @is_horizontal
+
   match self {
     :left => :right
     :right => :left

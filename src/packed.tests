@@ -1,5 +1,6 @@
 import random
-import ./samples { cart_at, legal_moves, random_jam }
+import /test/plain { legal_moves }
+import ./samples { cart_at, random_jam }
 
 // Makes random moves, and compares the two sets of rules at every step.
 fn expect_same_rules(take crossing: Jam, edit rng: random.Rng) {

@@ -1,7 +1,7 @@
 // Carts and jams that the tests share.
 import random
 import ./cart { Cart, Coordinate, Direction, Flower, side }
-import ./jam { Jam, Move }
+import ./jam { Jam }
 
 // Reads flowers by their initials, so "ri" is a rose and then an iris.
 pub fn flowers(initials: Str) -> List<Flower> {
@@ -53,21 +53,6 @@ pub fn random_jam(edit rng: random.Rng, max_carts: Int) -> Jam {
     ..each,
     order: deck.split_off(deck.size - each.bunches.size),
   }))
-}
-
-// Every move that the real rules accept, with the jam that it leads to.
-pub fn legal_moves(crossing: Jam) -> List<(Move, Jam)> {
-  var found = List<(Move, Jam)>()
-  for mover in 0..crossing.carts.size {
-    for to in -1..side {
-      move: Move = if to < 0 { :leave(mover) } else { :slide(mover, to) }
-      var next = crossing
-      _ = next.play(move) catch _ { continue }
-      found.push((move, next))
-    }
-  }
-
-  found
 }
 
 // The outer carts need each other's flowers, and can only reach the middle one. That has its order

@@ -1,11 +1,14 @@
 import random
-import ./samples { cart_at, courier_jam, legal_moves, random_jam }
+import /test/plain
+import ./samples { cart_at, courier_jam, random_jam }
 
 const ample = 1_000_000
 
 test "a cart that could leave stays to carry flowers between the others" {
   :plan(moves) = solve(courier_jam(), ample) else panic("no plan")
-  expect moves[0] is :slide(_, _) and moves.size == 6 and plain_shortest(courier_jam()) == 6
+  expect moves[0] is :slide(_, _)
+    and moves.size == 6
+    and plain.search(courier_jam()) == :shortest(6)
 }
 
 test "it's a dead end once that cart has left" {
@@ -28,24 +31,6 @@ test "the check rejects a plan that's unfinished or breaks a rule" {
   expect not clears(crossing, [:leave(0), :leave(1)])
 }
 
-// Tries every move by the real rules, one round for each move of the plan.
-fn plain_shortest(start: Jam) -> Int? {
-  var seen = Set.of([start.carts]), round: List<Jam> = [start], moves = 0
-  while not round.is_empty() {
-    var next_round = List<Jam>()
-    for crossing in round {
-      if crossing.is_cleared() { return moves }
-      for (_, next) in legal_moves(crossing) {
-        if seen.add(next.carts) { next_round.push(next) }
-      }
-    }
-
-    (round, moves) = (next_round, moves + 1)
-  }
-
-  none
-}
-
 test "plans are as short as a plain search's, and dead ends are real" {
   set_time_limit(120s)
   var plans = 0, dead_ends = 0
@@ -54,11 +39,11 @@ test "plans are as short as a plain search's, and dead ends are real" {
     crossing = random_jam(edit rng, 2 + seed % 3)
     match solve(crossing, ample) {
       :plan(moves) => {
-        expect plain_shortest(crossing) == moves.size
+        expect plain.search(crossing) == :shortest(moves.size)
         plans += 1
       }
       :dead_end => {
-        expect plain_shortest(crossing) is none
+        expect plain.search(crossing) is :no_plan(_)
         dead_ends += 1
       }
       :ran_out => panic("a small jam ran the search out")

@@ -80,6 +80,13 @@ test "the rules hold whatever the player does" (seed: u32) {
   }
 }
 
+test "a hint's search has a limit of 2,000,000 positions, in each jam" {
+  var state = App.new(generator.generate(:gentle, 1))
+  state.perform(each(Command.put_back, :restart, :new_jam(:same)))
+  state.finish_job()
+  expect state.max_hint_positions == 2_000_000
+}
+
 test "after any detour, hints count down one by one until the jam is cleared" {
   number: u32 = each(1, 2, 3, 4, 5, 6)
   var state = App.new(generator.generate(:gentle, number)), rng = random.new(number)

@@ -31,7 +31,7 @@ test "the check rejects a plan that's unfinished or breaks a rule" {
   expect not clears(crossing, [:leave(0), :leave(1)])
 }
 
-test "plans are as short as a plain search's, and dead ends are real" {
+test "plans are as short as a plain search's, dead ends are real, and the limit is exact" {
   set_time_limit(120s)
   var plans = 0, dead_ends = 0
   for seed in 0..200 {
@@ -43,7 +43,11 @@ test "plans are as short as a plain search's, and dead ends are real" {
         plans += 1
       }
       :dead_end => {
-        expect plain.search(crossing) is :no_plan(_)
+        :no_plan(positions) = plain.search(crossing) else panic("it isn't a dead end")
+
+        // The search has to see every one of them to know that.
+        expect solve(crossing, positions) == :dead_end
+        expect solve(crossing, positions - 1) == :ran_out
         dead_ends += 1
       }
       :ran_out => panic("a small jam ran the search out")

@@ -51,3 +51,14 @@ test "a number always gives the same jam, and the next gives another" {
   expect generate(:gentle, 7) == generate(:gentle, 7)
   expect generate(:gentle, 7).start != generate(:gentle, 8).start
 }
+
+// Players pass numbers on, so a change to the generator mustn't quietly give them other jams.
+test "a number gives the jam that it gave before" {
+  expect generate(:gentle, 7).start.carts == [
+    cart_at(:left, depth: 2, hatch: 2, has: "dl", wants: "dl"),
+    cart_at(:down, lane: 1, depth: 2, hatch: 1, has: "di", wants: "li"),
+    cart_at(:right, lane: 3, depth: 1, hatch: 2, has: "li", wants: "dr"),
+    cart_at(:up, lane: 4, depth: 2, hatch: 1, has: "r", wants: "r"),
+    cart_at(:right, lane: 4, hatch: 1, has: "r", wants: "i"),
+  ]
+}

@@ -12,6 +12,10 @@ fn expect_same_rules(take crossing: Jam, edit rng: random.Rng) {
 
     legal = legal_moves(crossing)
     expect found == legal.map(((move, next)) => (move, rules.pack(next)))
+
+    var exits = List<State>()
+    rules.each_exit(state, next => exits.push(next))
+    expect exits == found.filter(((move, _)) => move is :leave(_)).map(((_, next)) => next)
     expect rules.is_cleared(state) == crossing.is_cleared()
     chosen = rng.choice(legal) else return
     crossing = chosen.1

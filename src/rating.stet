@@ -23,3 +23,6 @@ pub table easier(rating: Rating) -> Rating {
 
 expect [9, 10, 13, 14, 17, 18].map(moves => for_solution(moves))
   == [:gentle, :busy, :busy, :tangled, :tangled, :gridlock]
+
+expect Rating.all.map(each => harder(each)) == [:busy, :tangled, :gridlock, :gridlock]
+expect Rating.all.map(each => easier(each)) == [:gentle, :gentle, :busy, :tangled]

@@ -48,6 +48,26 @@ test "a roll that's put back, reversed, undone or restarted leaves no trace" {
   expect state.game == courier_app().game and state.shown_carts() == courier_jam().carts
 }
 
+test "Tab goes round the carts that haven't left" {
+  var state = courier_app()
+  for expected in [0, 1, 2, 0] {
+    _ = type_keys(edit state, "\t")
+    expect state.selected == expected
+  }
+
+  _ = type_keys(edit state, "2<<<1\t")
+  expect state.selected == 2
+}
+
+test "Backspace undoes, and = needs no Shift to make a harder jam" {
+  expect screen_after("1>> \x7f") == screen_after("1>> u")
+  expect screen_after("=") == screen_after("+")
+}
+
+test "a restart or a new jam can't be undone" {
+  expect screen_after(each("1>> ru", "1>> nu")).contains("There's no move to take back.")
+}
+
 test "a key that does nothing says why" {
   expect screen_after("1<").contains("Cart 1 can't leave until it has exactly 1 iris.")
   expect screen_after("1^").contains("Cart 1 only rolls left and right.")

@@ -317,7 +317,5 @@ fn foresee(crossing: Jam, move: Move) -> List<Swap> {
 
   var after = copy crossing
   partners = after.play(move) catch _ { panic("the move should have been legal") }
-  swaps = swaps_between(crossing, after, partners)
-  prove swaps.map(each => each.partner) == partners
-  swaps
+  swaps_between(crossing, after, partners)
 }

@@ -99,7 +99,12 @@ pub fn App.new(take puzzle: Puzzle, max_hint_positions: Size = hint_positions) -
 pub fn App.shown_carts(self) -> List<Cart> {
   claim result.size == @game.crossing.carts.size
   claim every index, each in @game.crossing.carts {
-    result[index] == Cart { ..each, depth: result[index].depth }
+    result[index]
+      == if @selected == index and @rolled_to is some(to) {
+        Cart { ..each, depth: to }
+      } else {
+        each
+      }
   }
 
   // Carts don't overlap on the screen either.

@@ -79,7 +79,7 @@ pub spec fn is_solution(crossing: Jam, moves: [Move]) -> Bool {
   }
 }
 
-// Whether both crossings have the same flowers, and the same carts with the same orders.
+// Whether both crossings have the same flowers in all, and the same order for each cart.
 pub spec fn is_same_jam(a: Jam, b: Jam) -> Bool {
   a.carts.size == b.carts.size
     and (every index, each in a.carts { each.order == b.carts[index].order })

@@ -33,20 +33,35 @@ A jam is rated by its shortest solution: *gentle* up to 9 moves, *busy* up to 13
 
 ## What's proved
 
-For every jam and every move (src/jam.stet, src/trading.stet and src/game.stet):
-- Carts never overlap. A cart can slide to another place in its lane exactly when no cart is in the way.
-- No move changes the number of any flower, counting those that have been driven away.
-- A cart that stops swaps exactly once with each cart that it newly meets, and no other bunch moves.
-- A cart can leave exactly when its way is clear and it has its exact order.
-- A refused move changes nothing, and undo restores the carts and flowers from before the last move.
+For every jam and every move (src/geometry.stet, src/trading.stet, src/jam.stet and src/game.stet):
+- Carts never overlap. A cart can slide to another place in its lane exactly when no cart is in the way, and can leave exactly when its way is clear and it has its exact order.
+- A move that's accepted is the one that's made. A refused move changes nothing.
+- A cart that stops swaps exactly once with each cart that it newly meets, lowest number first, and no other bunch moves.
+- However long a game goes on, no order changes, and nor does the number of any flower, counting those that have been driven away.
+- Undo restores the carts and flowers from before the last move.
+
+These claims describe squares and meetings in their own terms, in src/geometry.stet, so they don't rely on the code's geometry.
+
+For whatever the player does (src/app.stet and `status` in src/wording.stet):
+- A game gets from its start to the present crossing only by legal moves, and a rolling cart never overlaps another.
+- A hint on the screen is the first move of a plan that clears the jam from the current flowers and positions. Its swaps are the ones that the move makes, and its count is that plan's length. Asking again plays that move.
+- "There's no way" and "The search ran out" are shown only while that's the search's answer for the current crossing.
+- Rolling takes the chosen cart one square, or out, whenever the rules allow it. Stopping, undoing and restarting do what they say, and no command makes a move other than the one that's rolled or hinted.
+
+These proofs start at the command that a key stands for, and end at the carts and the message that are handed to the screen. What a command does is claimed only for one that arrives while no search or new jam is waiting.
+
+For every new jam (src/generator.stet):
+- It can be cleared in the number of moves that it gives as its shortest, and that number fits its rating.
+- It has 5, 6, 7 or 8 carts, by its rating, in at least two lengths. No hatches touch, and most carts lack their order.
 
 ## What's checked at run time
 
-Every plan that the search finds, for a hint or a new jam, is played to its end by those rules before it's used.
+The search itself isn't proved. Every plan that it finds, for a hint or a new jam, is played to its end by the proved rules before it's used, and the program panics if that fails. What's said above about clearing a jam rests on that check.
 
 ## What's only tested
 
-- Which squares a cart covers and which hatches touch, which the proofs take as given.
-- That a plan is the shortest, that "no way from here" is true, and that a search that runs out says so. The fast search is compared with a plain one on small jams.
+- That no plan is shorter, and that "no way from here" is true. The fast search is compared with a plain one on 200 jams of 2 to 4 carts, on 16 new jams of 5 to 8 carts, and on over 400 positions that follow from those (test/searches.stet). Its packed rules are compared with the proved ones, move by move, on up to 12 carts.
+- That a search gives up at its limit and doesn't call that a dead end, and that a hint's limit is 2,000,000 positions. test/run.stet reaches that in the built program.
+- That some cart in a new jam has to make way for another, and that a number always gives the same jam.
 - That making a jam finishes. It tries random jams until one fits, which for a gridlock can take a few seconds.
-- The keys, the screen, and that the hint on it is for the current flowers and positions.
+- Which key gives which command, choosing a cart, keys that are typed during a search or while a jam is made, the wording of a hint, and all the drawing.

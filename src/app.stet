@@ -91,6 +91,31 @@ spec fn has_played(before: Game, move: Move, after: Game) -> Bool {
   leads_to(before.crossing, move, after.crossing) and after.past == before.past + [before.crossing]
 }
 
+// Whether the chosen cart has gone one square along its lane, or out, if the rules allow that, and
+// has otherwise stayed where it was.
+spec fn has_rolled(before: App, direction: Direction, after: App) -> Bool {
+  mover = before.selected else return after.game == before.game
+  carts = before.game.crossing.carts
+  Cart { heading, depth, .. } = carts[mover]
+  at = before.rolled_to else depth
+  to = if direction == heading {
+    at - 1
+  } else if direction == heading.opposite() {
+    at + 1
+  } else {
+    at
+  }
+
+  if to < 0 and is_legal(carts, :leave(mover)) {
+    return has_played(before.game, :leave(mover), after.game)
+  }
+
+  is_allowed = to == depth or is_legal(carts, :slide(mover, to))
+  after.game == before.game
+    and after.selected == mover
+    and (after.rolled_to else depth) == if is_allowed { to } else { at }
+}
+
 pub fn App.new(take puzzle: Puzzle, max_hint_positions: Size = hint_positions) -> App {
   App { game: Game.new(puzzle), max_hint_positions }
 }
@@ -130,10 +155,7 @@ pub fn App.perform(edit self, command: Command) {
       :stop => if pending is some(move) { has_played(was, move, @game) } else { @game == was }
       :choose(_) | :choose_next =>
         @game == was or (pending is some(move) and has_played(was, move, @game))
-      :roll(direction) => @game == was
-        or (old @selected is some(mover)
-          and direction == was.crossing.carts[mover].heading
-          and has_played(was, :leave(mover), @game))
+      :roll(direction) => has_rolled(old self, direction, self)
       :hint => if old @notice is :hint(shown) {
         has_played(was, shown.move, @game)
       } else {
@@ -235,26 +257,7 @@ fn App.choose_next(edit self) {
 
 fn App.roll(edit self, direction: Direction) {
   require @notice is :quiet
-
-  // An arrow along the lane takes the cart one square, or out, whenever the rules allow that.
-  claim if old @selected is some(chosen) {
-    rolling = (old @game.crossing.carts)[chosen]
-    at = (old @rolled_to) else rolling.depth
-    next = if direction == rolling.heading {
-      at - 1
-    } else if direction == rolling.heading.opposite() {
-      at + 1
-    } else {
-      at
-    }
-
-    if next < 0 and is_legal(old @game.crossing.carts, :leave(chosen)) {
-      has_played(old @game, :leave(chosen), @game)
-    } else {
-      is_allowed = next == rolling.depth or is_legal(@game.crossing.carts, :slide(chosen, next))
-      @game == old @game and (@rolled_to else rolling.depth) == if is_allowed { next } else { at }
-    }
-  }
+  claim has_rolled(old self, direction, self)
 
   mover = @selected else return
   Cart { heading, depth, .. } = @game.crossing.carts[mover]

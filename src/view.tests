@@ -158,6 +158,16 @@ test "a hint says when the search ran out" {
   expect screen.contains("The search ran out after 5 positions") and not screen.contains("no way")
 }
 
+test "holding h leaves an answer with no move on the screen, and doesn't search again" {
+  (limit, answer) = each((1, "The search ran out"), (1000, "There's no way"))
+  var state = App.new(courier_app().game.puzzle, max_hint_positions: limit)
+  expect type_keys(edit state, "2<<<h").contains(answer)
+
+  var session = ui.Session.new((page_width, page_height))
+  session.send_keys("hhh")
+  expect render(edit session, edit state).contains(answer) and state.job is none
+}
+
 test "the screen says that it's searching before it starts" {
   var state = courier_app(), session = ui.Session.new((80, 24))
   session.send_keys("h")

@@ -171,6 +171,14 @@ pub fn App.perform(edit self, command: Command) {
     }
   }
 
+  // Keys can arrive faster than searches end, so nobody waits for an answer that's already known.
+  // Once the crossing is clear, there's nothing to search.
+  claim if is_from_search(old @notice) or old @job is some(:find_hint) {
+    @job is not some(:find_hint) or @game.crossing.is_cleared()
+  }
+
+  claim if old @job is none { solver.solve never called }
+
   // A key that's held down skips through the jams without waiting for each to be made.
   if command is not :new_jam(_) { @finish_job() }
 

@@ -17,7 +17,7 @@
 
 ## Other rules
 - Choosing a cart stops one that's rolling, with any swaps that causes. Undo and a hint put it back instead.
-- A hint's search gives up after 2,000,000 positions.
+- A hint's search gives up after 2,000,000 positions. If it has no move to offer, another h leaves its answer on the screen, and doesn't search again.
 - Restarting or making a new jam can't be undone, and nothing is saved between runs.
 - A new jam has 5, 6, 7 or 8 carts, by its rating, in at least two lengths from 2 to 4. No hatches touch at the start, most carts lack their order, and some cart has to make way for another.
 - Jams are numbered from 0 to 4,294,967,295. A new one takes the next number, and 0 follows the last.

@@ -58,9 +58,11 @@ pub type App {
   rolled_to: Coordinate? = none,
   max_hint_positions: Size,
 }
-  // What a search said is only shown while it's still the answer, and no cart is rolling.
+  // What a search said is only shown while it's still the answer, and nothing is under way.
   claim if is_from_search(@notice) {
-    reports_search(@notice, @game.crossing, @max_hint_positions) and @rolled_to is none
+    reports_search(@notice, @game.crossing, @max_hint_positions)
+      and @rolled_to is none
+      and @job is none
   }
   // A cart only rolls to where it may stop.
   claim if @selected is some(mover) { mover < @game.crossing.carts.size }
@@ -158,6 +160,8 @@ pub fn App.perform(edit self, command: Command) {
       :roll(direction) => has_rolled(old self, direction, self)
       :hint => if old @notice is :hint(shown) {
         has_played(was, shown.move, @game)
+      } else if is_from_search(old @notice) {
+        self == old self
       } else {
         @game == was and @job is some(:find_hint)
       }
@@ -192,7 +196,11 @@ pub fn App.perform(edit self, command: Command) {
     :put_back => @rolled_to = none
     :undo => @undo()
     :restart => self = App.new(@game.puzzle, @max_hint_positions)
-    :hint => if last_notice is :hint(shown) { @play(shown.move) } else { @job = :find_hint }
+    :hint => match last_notice {
+      :hint(shown) => @play(shown.move)
+      :dead_end | :search_ran_out(_) => @notice = last_notice
+      else => @job = :find_hint
+    }
     :new_jam(challenge) => @ask_for_jam(challenge)
     :toggle_rules => (@shows_rules, @notice) = (not @shows_rules, last_notice)
   }
@@ -208,6 +216,8 @@ pub fn App.finish_job(edit self) {
 }
 
 fn App.ask_for_jam(edit self, challenge: Challenge) {
+  require @notice is :quiet
+
   (latest, number) = match @job {
     some(:make_jam(asked, asked_number)) => (asked, asked_number)
     else => (@game.puzzle.rating(), @game.puzzle.number)
@@ -223,6 +233,8 @@ fn App.ask_for_jam(edit self, challenge: Challenge) {
 }
 
 fn App.find_hint(edit self) {
+  require @job is none
+
   // Asking costs no move, and the search starts from the crossing as it is now.
   claim @game == old @game
   claim before solver.solve(searched, _) { searched == old @game.crossing }

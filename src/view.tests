@@ -64,6 +64,10 @@ test "Backspace undoes, and = needs no Shift to make a harder jam" {
   expect screen_after("=") == screen_after("+")
 }
 
+test "Backspace undoes on a terminal that sends it as Ctrl-H" {
+  expect screen_after("1>> \x08").contains("Took back a move.")
+}
+
 test "a restart or a new jam can't be undone" {
   expect screen_after(each("1>> ru", "1>> nu")).contains("There's no move to take back.")
 }

@@ -68,6 +68,19 @@ test "Backspace undoes on a terminal that sends it as Ctrl-H" {
   expect screen_after("1>> \x08").contains("Took back a move.")
 }
 
+test "a key does the same, whichever way the terminal sends it" {
+  (usual, other) = each(
+    ("^", "\x1bOA"),
+    ("v", "\x1bOB"),
+    (">", "\x1bOC"),
+    ("<", "\x1bOD"),
+    ("\x7f", "\x08"),
+    ("\r", "\n"),  // if it's typed before the game has taken over the terminal
+  )
+  earlier = each("", "1", "1>>", "1>> ", "h")
+  expect screen_after("{earlier}{other}") == screen_after("{earlier}{usual}")
+}
+
 test "a restart or a new jam can't be undone" {
   expect screen_after(each("1>> ru", "1>> nu")).contains("There's no move to take back.")
 }

@@ -101,6 +101,10 @@ fn handle_keys(edit state: App) {
     if ui.is_pressed(key) { state.perform(command) }
   }
 
+  // Some terminals send Backspace as Ctrl-H, and an Enter that's typed ahead arrives as Ctrl-J.
+  if ui.is_pressed(:char('h'), mods: :ctrl) { state.perform(:undo) }
+  if ui.is_pressed(:char('j'), mods: :ctrl) { state.perform(:stop) }
+
   for index, digit in "123456789".bytes {
     if ui.is_pressed(:char(Char(digit))) { state.perform(:choose(index)) }
   }

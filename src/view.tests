@@ -226,6 +226,8 @@ test "? shows the rules, and the next key only closes them" {
   expect screen_after("h??") == screen_after("h")
 }
 
+test "Shift-Tab closes the rules" { expect screen_after("?\x1b[Z") == screen_after("") }
+
 test "a rolling cart's swap is still announced after a key is refused" {
   screen = screen_after("1>> 2<< 1<<<")
   expect screen.contains("Cart 1 can't leave") and screen.contains("and swap lily for iris")

@@ -228,6 +228,27 @@ test "? shows the rules, and the next key only closes them" {
 
 test "Shift-Tab closes the rules" { expect screen_after("?\x1b[Z") == screen_after("") }
 
+test "any key closes the rules, unless it's for the terminal" (key: tui.Key, mods: tui.Mods) {
+  var state = courier_app(), session = ui.Session.new((page_width, page_height))
+  _ = type_keys(edit state, "1>>")
+  playing = copy state
+  _ = type_keys(edit state, "?")
+  reading = copy state
+
+  session.send_event(:key(key, mods))
+  _ = render(edit session, edit state)
+  is_for_terminal = mods is :ctrl and key is :char('c' | 'l' | 'z')
+  expect state == if is_for_terminal { reading } else { playing }
+}
+
+test "the rules don't take Ctrl-C, Ctrl-L or Ctrl-Z" {
+  var state = courier_app(), session = ui.Session.new((page_width, page_height))
+  key = each("\x03", "\x0c", "\x1a")
+  session.send_keys("?{key}")
+  _ = render(edit session, edit state)
+  expect state.shows_rules and session.has_quit() == (key == "\x03")
+}
+
 test "a rolling cart's swap is still announced after a key is refused" {
   screen = screen_after("1>> 2<< 1<<<")
   expect screen.contains("Cart 1 can't leave") and screen.contains("and swap lily for iris")

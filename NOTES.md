@@ -21,4 +21,5 @@
 - Restarting or making a new jam can't be undone, and nothing is saved between runs.
 - A new jam has 5, 6, 7 or 8 carts, by its rating, in at least two lengths from 2 to 4. No hatches touch at the start, most carts lack their order, and some cart has to make way for another.
 - Jams are numbered from 0 to 4,294,967,295. A new one takes the next number, and 0 follows the last.
+- Any key closes the rules, and does nothing else. Ctrl-C, Ctrl-L and Ctrl-Z still interrupt, redraw and suspend.
 - In a window that's too small, the game says so and waits. It can still be quit.

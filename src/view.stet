@@ -79,7 +79,8 @@ fn rules_dialog(edit state: App) {
   })
 
   ui.intercept_keys(event => {
-    if event is not :key(_, :plain) { return false }
+    // Interrupting, redrawing and suspending are left to term_ui.
+    if event is not :key(_, _) or event is :key(:char('c' | 'l' | 'z'), :ctrl) { return false }
     state.perform(:toggle_rules)
     true
   })

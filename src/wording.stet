@@ -34,6 +34,11 @@ pub fn status(state: App) -> Text {
     }
   }
 
+  // No other message passes for one of those answers.
+  claim if result.starts_with("Hint:") { state.notice is :hint(_) }
+  claim if result.starts_with("There's no way") { state.notice is :dead_end }
+  claim if result.starts_with("The search") { state.notice is :search_ran_out(_) }
+
   if state.job is some(:find_hint) { return "Looking for a way out…" }
   if state.job is some(:make_jam(wanted, _)) { return "Wedging carts into a {wanted} jam…" }
   if state.game.crossing.is_cleared() { return victory(state.game) }

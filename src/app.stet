@@ -118,6 +118,51 @@ spec fn has_rolled(before: App, direction: Direction, after: App) -> Bool {
     and (after.rolled_to else depth) == if is_allowed { to } else { at }
 }
 
+// Whether a cart that was rolling has stopped where it was shown, and no other move has been made.
+spec fn has_stopped(before: App, after: App) -> Bool {
+  after.rolled_to is none
+    and if before.selected is some(mover) and before.rolled_to is some(to) {
+      has_played(before.game, :slide(mover, to), after.game)
+    } else {
+      after.game == before.game
+    }
+}
+
+// What each command does to the game, and to a cart that's rolling.
+spec fn has_obeyed(before: App, command: Command, after: App) -> Bool {
+  (was, now) = (before.game, after.game)
+  is_at_rest = after.rolled_to is none
+  has_not_moved =
+    now == was and after.selected == before.selected and after.rolled_to == before.rolled_to
+  match command {
+    :stop | :choose_next => has_stopped(before, after)
+    :choose(index) => if index < was.crossing.carts.size
+        and not was.crossing.carts[index].has_left {
+      has_stopped(before, after) and after.selected == index
+    } else {
+      has_not_moved
+    }
+    :roll(direction) => has_rolled(before, direction, after)
+    :put_back => now == was and is_at_rest
+    :hint => match before.notice {
+      :hint(shown) => has_played(was, shown.move, now) and is_at_rest
+      :dead_end | :search_ran_out(_) => after == before
+      else => now == was and after.job is some(:find_hint)
+    }
+    :undo => is_at_rest
+      and if before.rolled_to is none and was.past.size > 0 {
+        now.past + [now.crossing] == was.past
+      } else {
+        now == was
+      }
+    :restart => now.puzzle == was.puzzle
+      and now.crossing == was.puzzle.start
+      and now.past.size == 0
+      and is_at_rest
+    :new_jam(_) | :toggle_rules => has_not_moved
+  }
+}
+
 pub fn App.new(take puzzle: Puzzle, max_hint_positions: Size = hint_positions) -> App {
   App { game: Game.new(puzzle), max_hint_positions }
 }
@@ -148,32 +193,7 @@ pub fn App.shown_carts(self) -> List<Cart> {
 pub fn App.coming_swaps(self) -> List<Swap>? { foresee(@game.crossing, try @pending_slide()) }
 
 pub fn App.perform(edit self, command: Command) {
-  spec was = old @game
-  spec pending = (old self).pending_slide()
-
-  // What each command does to the game. If a job is waiting, it's finished first.
-  claim if old @job is none {
-    match command {
-      :stop => if pending is some(move) { has_played(was, move, @game) } else { @game == was }
-      :choose(_) | :choose_next =>
-        @game == was or (pending is some(move) and has_played(was, move, @game))
-      :roll(direction) => has_rolled(old self, direction, self)
-      :hint => if old @notice is :hint(shown) {
-        has_played(was, shown.move, @game)
-      } else if is_from_search(old @notice) {
-        self == old self
-      } else {
-        @game == was and @job is some(:find_hint)
-      }
-      :undo => if pending is none and was.past.size > 0 {
-        @game.past + [@game.crossing] == was.past
-      } else {
-        @game == was
-      }
-      :restart => @game.crossing == was.puzzle.start and @game.past.size == 0
-      :put_back | :new_jam(_) | :toggle_rules => @game == was
-    }
-  }
+  claim if old @job is none { has_obeyed(old self, command, self) }
 
   // Keys can arrive faster than searches end, so nobody waits for an answer that's already known.
   // Once the crossing is clear, there's nothing to search.

@@ -46,9 +46,11 @@ For whatever the player does (src/app.stet and `status` in src/wording.stet):
 - A game gets from its start to the present crossing only by legal moves, and a rolling cart never overlaps another.
 - A hint on the screen is the first move of a plan that clears the jam from the current flowers and positions. Its swaps are the ones that the move makes, and its count is that plan's length. Asking again plays that move.
 - "There's no way" and "The search ran out" are shown only while that's the search's answer for the current crossing.
-- Rolling takes the chosen cart one square, or out, whenever the rules allow it. Stopping, undoing and restarting do what they say, and no command makes a move other than the one that's rolled or hinted.
+- Rolling takes the chosen cart one square, or out, whenever the rules allow it. Stopping, putting back, undoing, restarting and choosing a cart by its number do what they say, and no command makes a move other than the one that's rolled or hinted.
+- A command that arrives while a search or a new jam is waiting does the same, once that's finished. Only asking for another jam doesn't wait.
+- Asking for a hint doesn't start another search while the last one's answer is on the screen.
 
-These proofs start at the command that a key stands for, and end at the carts and the message that are handed to the screen. What a command does is claimed only for one that arrives while no search or new jam is waiting.
+These proofs start at the command that a key stands for, and end at the carts and the message that are handed to the screen.
 
 For every new jam (src/generator.stet):
 - It can be cleared in the number of moves that it gives as its shortest, and that number fits its rating.
@@ -64,4 +66,5 @@ The search itself isn't proved. Every plan that it finds, for a hint or a new ja
 - That a search gives up at its limit and doesn't call that a dead end, and that a hint's limit is 2,000,000 positions. test/run.stet reaches that in the built program.
 - That some cart in a new jam has to make way for another, and that a number always gives the same jam.
 - That making a jam finishes. It tries random jams until one fits, which for a gridlock can take a few seconds.
-- Which key gives which command, choosing a cart, keys that are typed during a search or while a jam is made, the wording of a hint, and all the drawing.
+- Which key gives which command, which cart Tab chooses, and which rating and number n, + and - ask for.
+- The wording of a hint, the other messages, such as the swaps that a stop announces, and all the drawing.

@@ -163,6 +163,18 @@ spec fn has_obeyed(before: App, command: Command, after: App) -> Bool {
   }
 }
 
+// A search gives an answer and costs no move, and a new jam is the one that was asked for.
+spec fn has_finished_job(before: App, after: App) -> Bool {
+  now = after.game
+  after.job is none and match before.job {
+    none => after == before
+    some(:find_hint) =>
+      now == before.game and (is_from_search(after.notice) or now.crossing.is_cleared())
+    some(:make_jam(wanted, number)) =>
+      now.puzzle.rating() == wanted and now.puzzle.number == number and now.past.size == 0
+  }
+}
+
 pub fn App.new(take puzzle: Puzzle, max_hint_positions: Size = hint_positions) -> App {
   App { game: Game.new(puzzle), max_hint_positions }
 }
@@ -193,7 +205,14 @@ pub fn App.shown_carts(self) -> List<Cart> {
 pub fn App.coming_swaps(self) -> List<Swap>? { foresee(@game.crossing, try @pending_slide()) }
 
 pub fn App.perform(edit self, command: Command) {
-  claim if old @job is none { has_obeyed(old self, command, self) }
+  // A command waits for the job before it, unless it's for a new jam.
+  claim if command is :new_jam(_) {
+    has_obeyed(old self, command, self)
+  } else {
+    any ready: App {
+      has_finished_job(old self, ready) and has_obeyed(ready, command, self)
+    }
+  }
 
   // Keys can arrive faster than searches end, so nobody waits for an answer that's already known.
   // Once the crossing is clear, there's nothing to search.
@@ -205,6 +224,11 @@ pub fn App.perform(edit self, command: Command) {
 
   // A key that's held down skips through the jams without waiting for each to be made.
   if command is not :new_jam(_) { @finish_job() }
+  @obey(command)
+}
+
+fn App.obey(edit self, command: Command) {
+  claim has_obeyed(old self, command, self)
 
   // A hint goes with any command that could move a cart, so it can't go stale.
   last_notice = replace(edit @notice, :quiet)
@@ -227,6 +251,8 @@ pub fn App.perform(edit self, command: Command) {
 }
 
 pub fn App.finish_job(edit self) {
+  claim has_finished_job(old self, self)
+
   job = @job.take() else return
   match job {
     :find_hint => @find_hint()

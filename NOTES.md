@@ -5,6 +5,8 @@
 - **Does an order say how the bunches are arranged?** No. An order is a bouquet: the kinds and their numbers have to be exact, in any arrangement.
 - **Which way does a hatch open?** Every way. It's one square of its cart, and two hatches touch when their squares share an edge, so carts in crossing lanes can trade too.
 - **What if one stop makes several meetings?** The cart that moved swaps once with each of the others, lowest number first.
+- **Can a search be interrupted?** No. Keys, even q and Ctrl-C, wait a second or two for it, or for a new jam. So an h that's typed during a search plays the hint before it's been seen. The alternative is to search in the background, and let a key cancel that.
+- **Do capital letters count?** No, so the letter keys do nothing under Caps Lock. The alternative is to take either case.
 
 ## Rules that must always hold
 1. Carts never overlap, and never pass through each other.

@@ -29,6 +29,8 @@ This is cart 8. It points at its gate, and the striped square is its hatch. When
 | ? | Show the rules |
 | q | Quit |
 
+Capital letters work too.
+
 A jam is rated by its shortest solution: *gentle* up to 9 moves, *busy* up to 13, *tangled* up to 17, and *gridlock* beyond that.
 
 ## What's proved

@@ -19,11 +19,15 @@ const bindings: List<(tui.Key, Command)> = [
   (:enter, :stop),
   (:escape, :put_back),
   (:char('u'), :undo),
+  (:char('U'), :undo),
   (:backspace, :undo),
   (:char('h'), :hint),
+  (:char('H'), :hint),
   (:char('r'), :restart),
+  (:char('R'), :restart),
   (:char('?'), :toggle_rules),
   (:char('n'), :new_jam(:same)),
+  (:char('N'), :new_jam(:same)),
   (:char('+'), :new_jam(:harder)),
   (:char('='), :new_jam(:harder)),
   (:char('-'), :new_jam(:easier)),
@@ -45,7 +49,7 @@ pub fn show(edit state: App) {
   })
 
   if state.job is not none and ui.every("job", 1ms) { state.finish_job() }
-  if ui.is_pressed(:char('q')) { ui.quit() }
+  if ui.is_pressed(:char('q')) or ui.is_pressed(:char('Q')) { ui.quit() }
 }
 
 fn page(edit state: App) {

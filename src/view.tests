@@ -81,6 +81,20 @@ test "a key does the same, whichever way the terminal sends it" {
   expect screen_after("{earlier}{other}") == screen_after("{earlier}{usual}")
 }
 
+test "a capital letter does what the small one does" {
+  (earlier, letter) = (each("", "1>>", "1>> ", "h", "?", "1>>\x1b"), each("u", "h", "r", "n", "q"))
+  expect screen_after("{earlier}{letter.upper_ascii()}") == screen_after("{earlier}{letter}")
+}
+
+test "gentle 1 can be played under Caps Lock" {
+  var state = App.new(generator.generate(:gentle, 1))
+  expect type_keys(edit state, "H")
+    .contains("Hint: roll cart 1 down 1 square and stop. 8 to go; h plays it.")
+  expect type_keys(edit state, "H").contains("moves 1")
+  expect type_keys(edit state, "U").contains("moves 0")
+  expect type_keys(edit state, "N").contains("Jam 2 · gentle · shortest 8")
+}
+
 test "a restart or a new jam can't be undone" {
   expect screen_after(each("1>> ru", "1>> nu")).contains("There's no move to take back.")
 }
@@ -106,7 +120,7 @@ test "clearing the jam compares the moves with the shortest way" {
 
 test "a window that's too small says so, and takes no key but q" {
   var state = courier_app(), session = ui.Session.new(each((79, 23), (80, 22)))
-  session.send_keys("1q")
+  session.send_keys(each("1q", "1Q"))
   expect render(edit session, edit state).contains("needs 80 columns and 23 rows")
   expect state.selected is none and session.has_quit()
 }

@@ -60,10 +60,10 @@ pub type App {
 }
   // What a search said is only shown while it's still the answer, and nothing is under way.
   claim if is_from_search(@notice) {
-    reports_search(@notice, @game.crossing, @max_hint_positions)
-      and @rolled_to is none
-      and @job is none
+    reports_search(@notice, @game.crossing, @max_hint_positions) and @rolled_to is none
   }
+  claim if @job is not none { @notice is :quiet }
+  claim if @job is some(:find_hint) { @rolled_to is none }
   // A cart only rolls to where it may stop.
   claim if @selected is some(mover) { mover < @game.crossing.carts.size }
   claim if @rolled_to is some(to) {
@@ -147,7 +147,7 @@ spec fn has_obeyed(before: App, command: Command, after: App) -> Bool {
     :hint => match before.notice {
       :hint(shown) => has_played(was, shown.move, now) and is_at_rest
       :dead_end | :search_ran_out(_) => after == before
-      else => now == was and after.job is some(:find_hint)
+      else => now == was and is_at_rest and after.job is some(:find_hint)
     }
     :undo => is_at_rest
       and if before.rolled_to is none and was.past.size > 0 {
@@ -160,6 +160,23 @@ spec fn has_obeyed(before: App, command: Command, after: App) -> Bool {
       and now.past.size == 0
       and is_at_rest
     :new_jam(_) | :toggle_rules => has_not_moved
+  }
+}
+
+// What each command does, whether or not the player is waiting for a job.
+spec fn has_responded(before: App, command: Command, after: App) -> Bool {
+  if before.job is none { return has_obeyed(before, command, after) }
+
+  is_searching = before.job is some(:find_hint)
+  match command {
+    :put_back => after == App { ..before, job: none }
+    :new_jam(_) => has_obeyed(before, command, after) and after.job is some(:make_jam(_, _))
+    :hint => after == before
+    else => if is_searching {
+      has_obeyed(before, command, after) and after.job is none
+    } else {
+      after == before
+    }
   }
 }
 
@@ -205,29 +222,33 @@ pub fn App.shown_carts(self) -> List<Cart> {
 pub fn App.coming_swaps(self) -> List<Swap>? { foresee(@game.crossing, try @pending_slide()) }
 
 pub fn App.perform(edit self, command: Command) {
-  // A command waits for the job before it, unless it's for a new jam.
-  claim if command is :new_jam(_) {
-    has_obeyed(old self, command, self)
-  } else {
-    any ready: App {
-      has_finished_job(old self, ready) and has_obeyed(ready, command, self)
+  claim has_responded(old self, command, self)
+
+  // No move is played that wasn't offered, and calling off a wait costs nothing.
+  claim if command is :hint and old @notice is not :hint(_) { @game == old @game }
+  claim if command is :put_back and old @job is not none {
+    @game == old @game and @selected == old @selected and @rolled_to == old @rolled_to
+  }
+
+  // Nobody waits for an answer that's already known, and no command is held up by a search.
+  claim if is_from_search(old @notice) { @job is not some(:find_hint) }
+  claim solver.solve never called
+
+  job = @job else return @obey(command)
+  match command {
+    :put_back => @job = none
+    :new_jam(_) => @obey(command)
+    :hint => {}
+    // The others aren't kept for a new jam, since the player hasn't seen it yet.
+    else => if job is :find_hint {
+      @job = none
+      @obey(command)
     }
   }
-
-  // Keys can arrive faster than searches end, so nobody waits for an answer that's already known.
-  // Once the crossing is clear, there's nothing to search.
-  claim if is_from_search(old @notice) or old @job is some(:find_hint) {
-    @job is not some(:find_hint) or @game.crossing.is_cleared()
-  }
-
-  claim if old @job is none { solver.solve never called }
-
-  // A key that's held down skips through the jams without waiting for each to be made.
-  if command is not :new_jam(_) { @finish_job() }
-  @obey(command)
 }
 
 fn App.obey(edit self, command: Command) {
+  require @job is none or command is :new_jam(_)
   claim has_obeyed(old self, command, self)
 
   // A hint goes with any command that could move a cart, so it can't go stale.
@@ -243,7 +264,7 @@ fn App.obey(edit self, command: Command) {
     :hint => match last_notice {
       :hint(shown) => @play(shown.move)
       :dead_end | :search_ran_out(_) => @notice = last_notice
-      else => @job = :find_hint
+      else => (@rolled_to, @job) = (none, :find_hint)
     }
     :new_jam(challenge) => @ask_for_jam(challenge)
     :toggle_rules => (@shows_rules, @notice) = (not @shows_rules, last_notice)
@@ -279,7 +300,7 @@ fn App.ask_for_jam(edit self, challenge: Challenge) {
 }
 
 fn App.find_hint(edit self) {
-  require @job is none
+  require @job is none and @rolled_to is none
 
   // Asking costs no move, and the search starts from the crossing as it is now.
   claim @game == old @game
@@ -288,7 +309,6 @@ fn App.find_hint(edit self) {
   // There's always an answer, unless every cart has left.
   claim is_from_search(@notice) or @game.crossing.is_cleared()
 
-  @rolled_to = none
   match solver.solve(@game.crossing, @max_hint_positions) {
     :plan(moves) => if moves.first() is some(move) {
       @selected = move.mover()

@@ -58,6 +58,7 @@ test "the rules hold whatever the player does" (seed: u32) {
   for _ in 0..150 {
     command = random_command(edit rng)
     state.perform(command)
+    if rng.below(2) == 0 { state.finish_job() }
 
     now = state.game.crossing
     latest = history[history.size - 1]
@@ -90,7 +91,10 @@ test "a hint's search has a limit of 2,000,000 positions, in each jam" {
 test "after any detour, hints count down one by one until the jam is cleared" {
   number: u32 = each(1, 2, 3, 4, 5, 6)
   var state = App.new(generator.generate(:gentle, number)), rng = random.new(number)
-  for _ in 0..100 { state.perform(random_command(edit rng)) }
+  for _ in 0..100 {
+    state.perform(random_command(edit rng))
+    state.finish_job()
+  }
 
   // Driving off every cart that can go is the usual way into a dead end.
   for index, each in state.shown_carts() {

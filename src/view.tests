@@ -11,19 +11,24 @@ fn render(edit session: ui.Session, edit state: App) -> Text {
   session.render((edit provider) => with ui.View = edit provider { show(edit state) }).text()
 }
 
-// Types these keys, in which < > ^ and v are the arrows, and returns what's on the screen.
+// Types these keys, in which < > ^ and v are the arrows, and returns what's on the screen. At each
+// period, and at the end, the player waits for a hint or a new jam.
 fn type_keys(edit state: App, keys: Str) -> Text {
   var session = ui.Session.new((page_width, page_height))
-  session.send_keys(
-    keys
-      .replace("^", "\x1b[A")
-      .replace("v", "\x1b[B")
-      .replace(">", "\x1b[C")
-      .replace("<", "\x1b[D"),
-    uses_alt: false,
-  )
-  _ = render(edit session, edit state)
-  session.advance(1s)
+  for burst in keys.split('.') {
+    session.send_keys(
+      burst
+        .replace("^", "\x1b[A")
+        .replace("v", "\x1b[B")
+        .replace(">", "\x1b[C")
+        .replace("<", "\x1b[D"),
+      uses_alt: false,
+    )
+    _ = render(edit session, edit state)
+    session.advance(1s)
+    _ = render(edit session, edit state)
+  }
+
   render(edit session, edit state)
 }
 
@@ -77,12 +82,13 @@ test "a key does the same, whichever way the terminal sends it" {
     ("\x7f", "\x08"),
     ("\r", "\n"),  // if it's typed before the game has taken over the terminal
   )
-  earlier = each("", "1", "1>>", "1>> ", "h")
+  earlier = each("", "1", "1>>", "1>> ", "h", "h.")
   expect screen_after("{earlier}{other}") == screen_after("{earlier}{usual}")
 }
 
 test "a capital letter does what the small one does" {
-  (earlier, letter) = (each("", "1>>", "1>> ", "h", "?", "1>>\x1b"), each("u", "h", "r", "n", "q"))
+  earlier = each("", "1>>", "1>> ", "h", "h.", "n", "n\x1b", "?")
+  letter = each("u", "h", "r", "n", "q")
   expect screen_after("{earlier}{letter.upper_ascii()}") == screen_after("{earlier}{letter}")
 }
 
@@ -96,7 +102,7 @@ test "gentle 1 can be played under Caps Lock" {
 }
 
 test "a restart or a new jam can't be undone" {
-  expect screen_after(each("1>> ru", "1>> nu")).contains("There's no move to take back.")
+  expect screen_after(each("1>> ru", "1>> n.u")).contains("There's no move to take back.")
 }
 
 test "a key that does nothing says why" {
@@ -128,16 +134,16 @@ test "a window that's too small says so, and takes no key but q" {
 test "a hint names a move and its swap, and a second h plays it" {
   hint = "Hint: roll cart 1 right 2 squares and stop, to swap rose for lily with cart 2."
   expect screen_after("h").contains(hint) and screen_after("h").contains("moves 0")
-  expect screen_after("hh") == screen_after("1>> ")
-  expect screen_after("hh".repeat(6)).contains("There's no shorter way.")
-  expect screen_after("hh".repeat(7)) == screen_after("hh".repeat(6))
+  expect screen_after("h.h") == screen_after("1>> ")
+  expect screen_after("h.h".repeat(6)).contains("There's no shorter way.")
+  expect screen_after("h.h".repeat(7)) == screen_after("h.h".repeat(6))
 }
 
 test "a hint plans from the flowers and places as they are now" {
-  expect screen_after("h3>> h")
+  expect screen_after("h.3>> h")
     .contains("roll cart 2 left 2 squares and stop, to swap iris for rose")
   expect screen_after("1>> 2<< 1<< h").contains("roll cart 1 left through its gate. 3 to go")
-  expect screen_after("3>> huh") == screen_after("h")
+  expect screen_after("3>> h.uh") == screen_after("h")
   expect screen_after("3>h") == screen_after("h")
 }
 
@@ -199,15 +205,35 @@ test "holding h leaves an answer with no move on the screen, and doesn't search 
   expect render(edit session, edit state).contains(answer) and state.job is none
 }
 
-test "the screen says that it's searching before it starts" {
+test "the screen says what it's waiting for, and that Esc calls that off" {
+  (key, message) = each(
+    ("h", "Looking for a way out… Esc calls it off."),
+    ("n", "Wedging carts into a gentle jam… Esc calls it off."),
+  )
   var state = courier_app(), session = ui.Session.new((80, 24))
-  session.send_keys("h")
-  expect render(edit session, edit state).contains("Looking for a way out")
+  session.send_keys(key)
+  expect render(edit session, edit state).contains(message)
+}
+
+test "h, or a key with no command, leaves a search going" {
+  expect screen_after("1>> h{each("h", "hh", "x", "0")}") == screen_after("1>> h")
+}
+
+test "Esc calls off a search, though a rolling cart has been put back" {
+  expect screen_after("1>> 2<h\x1b") == screen_after("1>> 2<\x1b")
+  expect screen_after("1>> h\x1bh") == screen_after("1>> h")
+}
+
+test "any other command calls off a search, and does what it usually does" {
+  key = each("1", "9", "\t", "<", ">", "^", " ", "\r", "u", "\x7f", "r", "?", "n", "+", "-")
+
+  // The second 1 clears the message about the swap, as h does.
+  expect screen_after("1>> 1h{key}") == screen_after("1>> 1{key}")
 }
 
 test "n, + and - start the next jam, with no moves or hint left over" {
   var state = courier_app()
-  expect type_keys(edit state, "1>> hn").contains("Jam 2 · gentle")
+  expect type_keys(edit state, "1>> h.n").contains("Jam 2 · gentle")
   expect state == App.new(generator.generate(:gentle, 2))
   expect type_keys(edit state, "+").contains("Jam 3 · busy")
   expect type_keys(edit state, "n").contains("Jam 4 · busy")
@@ -215,9 +241,22 @@ test "n, + and - start the next jam, with no moves or hint left over" {
   expect type_keys(edit state, "---").contains("Jam 11 · gentle")
 }
 
-test "a key that's typed while a jam is being made applies to that jam" {
+test "the jam after the last is number 0" {
   var state = App.new(Puzzle { ..courier_app().game.puzzle, number: u32.max_value() })
-  expect type_keys(edit state, "n5").contains("Jam 0 ·") and state.selected == 4
+  expect type_keys(edit state, "n.5").contains("Jam 0 ·") and state.selected == 4
+}
+
+test "Esc calls off a new jam, and leaves even a rolling cart as it was" {
+  var state = courier_app()
+  screen = type_keys(edit state, "1>> 2<")
+  playing = copy state
+  expect type_keys(edit state, "{each("n", "++-", "nur3< h")}\x1b") == screen and state == playing
+  expect type_keys(edit state, "n").contains("Jam 2 · gentle")
+}
+
+test "any other command does nothing while a jam is being made, or later" {
+  key = each("1", "\t", ">", " ", "\r", "u", "\x7f", "r", "?", "h", "hh1")
+  expect screen_after("1>> 2<n{key}") == screen_after("n")
 }
 
 test "the list of orders follows the flowers" {
@@ -237,7 +276,7 @@ test "the longest order fits beside the board" {
 test "? shows the rules, and the next key only closes them" {
   expect screen_after("?").contains("between carts that can never meet.")
   expect screen_after(each("??", "?1", "?n", "?q", "?\x1b")) == screen_after("")
-  expect screen_after("h??") == screen_after("h")
+  expect screen_after("h.??") == screen_after("h")
 }
 
 test "Shift-Tab closes the rules" { expect screen_after("?\x1b[Z") == screen_after("") }

@@ -39,8 +39,11 @@ pub fn status(state: App) -> Text {
   claim if result.starts_with("There's no way") { state.notice is :dead_end }
   claim if result.starts_with("The search") { state.notice is :search_ran_out(_) }
 
-  if state.job is some(:find_hint) { return "Looking for a way out…" }
-  if state.job is some(:make_jam(wanted, _)) { return "Wedging carts into a {wanted} jam…" }
+  if state.job is some(:find_hint) { return "Looking for a way out… Esc calls it off." }
+  if state.job is some(:make_jam(wanted, _)) {
+    return "Wedging carts into a {wanted} jam… Esc calls it off."
+  }
+
   if state.game.crossing.is_cleared() { return victory(state.game) }
 
   swaps = state.coming_swaps() else return news(state)

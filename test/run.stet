@@ -7,9 +7,14 @@ import settings
 import tasks
 import extra/tui
 
+// A message may be wrapped over several lines.
+fn shows(screen: tui.Pane, text: Str) -> Bool {
+  screen.frame(0).text().words().list().join(" ").contains(text)
+}
+
 // Plays the program's output on `screen`, which is a terminal emulator, until that shows `text`.
 fn wait_for(terminal: net.Conn, edit screen: tui.Pane, text: Str, patience: Duration = 10s) {
-  while not screen.frame(0).text().contains(text) {
+  while not shows(screen, text) {
     output = tasks.limit_waits(patience, () => terminal.next()) catch _ { none }
     _ = screen.push(output else panic("it didn't show {text}, but {screen.frame(0).text()}"))
   }
@@ -43,7 +48,12 @@ fn clear_by_hints(terminal: net.Conn, edit screen: tui.Pane) {
   wait_for(terminal, edit screen, "Swapped rose for daisy with cart 1, then rose for iris")
   terminal.add("u".bytes)
   wait_for(terminal, edit screen, "Took back a move.")
-  terminal.add("hh".repeat(20).bytes)
+  for to_go in reverse 1..=20 {
+    terminal.add("h".bytes)
+    wait_for(terminal, edit screen, " {to_go} to go")
+    terminal.add("h".bytes)
+  }
+
   wait_for(terminal, edit screen, "Every order delivered in 20 moves!")
   terminal.add("n".bytes)
   wait_for(terminal, edit screen, "Jam 10 · gridlock")

@@ -4,8 +4,9 @@ import ./game { Game }
 import ./generator { Puzzle }
 import ./geometry { are_apart }
 import ./jam { Jam, Move, Refusal, is_legal, is_solution, leads_to, was_made }
-import ./rating { Rating }
-import ./solver
+import ./jobs { Finished, Job }
+import ./rating
+import ./solver { Outcome }
 
 // A search this long takes a second or two, and about 100 MB.
 const hint_positions = 2_000_000
@@ -23,10 +24,6 @@ pub type Command =
   | toggle_rules
 
 pub type Challenge = easier | same | harder
-
-// Work that can be slow. A command only asks for it, so that the screen can first say what's going
-// on.
-pub type Job = find_hint | make_jam(Rating, number: u32)
 
 // One swap, as the cart that moved sees it.
 pub data Swap { partner: Size, given: Flower, received: Flower }
@@ -52,6 +49,7 @@ pub type App {
   pub readonly game: Game,
   pub readonly selected: Size? = none,
   pub readonly notice: Notice = :quiet,
+  // What the player is waiting for. A command only asks for it, and never does the work.
   pub readonly job: Job? = none,
   pub readonly shows_rules: Bool = false,
   // How far the selected cart has rolled. The game only hears of it when the cart stops.
@@ -63,7 +61,10 @@ pub type App {
     reports_search(@notice, @game.crossing, @max_hint_positions) and @rolled_to is none
   }
   claim if @job is not none { @notice is :quiet }
-  claim if @job is some(:find_hint) { @rolled_to is none }
+  // A search is only awaited while it's for the current flowers and positions.
+  claim if @job is some(:find_hint(searched, max_positions)) {
+    searched == @game.crossing and max_positions == @max_hint_positions and @rolled_to is none
+  }
   // A cart only rolls to where it may stop.
   claim if @selected is some(mover) { mover < @game.crossing.carts.size }
   claim if @rolled_to is some(to) {
@@ -147,7 +148,7 @@ spec fn has_obeyed(before: App, command: Command, after: App) -> Bool {
     :hint => match before.notice {
       :hint(shown) => has_played(was, shown.move, now) and is_at_rest
       :dead_end | :search_ran_out(_) => after == before
-      else => now == was and is_at_rest and after.job is some(:find_hint)
+      else => now == was and is_at_rest and after.job is some(:find_hint(_, _))
     }
     :undo => is_at_rest
       and if before.rolled_to is none and was.past.size > 0 {
@@ -167,7 +168,7 @@ spec fn has_obeyed(before: App, command: Command, after: App) -> Bool {
 spec fn has_responded(before: App, command: Command, after: App) -> Bool {
   if before.job is none { return has_obeyed(before, command, after) }
 
-  is_searching = before.job is some(:find_hint)
+  is_searching = before.job is some(:find_hint(_, _))
   match command {
     :put_back => after == App { ..before, job: none }
     :new_jam(_) => has_obeyed(before, command, after) and after.job is some(:make_jam(_, _))
@@ -185,7 +186,7 @@ spec fn has_finished_job(before: App, after: App) -> Bool {
   now = after.game
   after.job is none and match before.job {
     none => after == before
-    some(:find_hint) =>
+    some(:find_hint(_, _)) =>
       now == before.game and (is_from_search(after.notice) or now.crossing.is_cleared())
     some(:make_jam(wanted, number)) =>
       now.puzzle.rating() == wanted and now.puzzle.number == number and now.past.size == 0
@@ -231,7 +232,7 @@ pub fn App.perform(edit self, command: Command) {
   }
 
   // Nobody waits for an answer that's already known, and no command is held up by a search.
-  claim if is_from_search(old @notice) { @job is not some(:find_hint) }
+  claim if is_from_search(old @notice) { @job is not some(:find_hint(_, _)) }
   claim solver.solve never called
 
   job = @job else return @obey(command)
@@ -240,7 +241,7 @@ pub fn App.perform(edit self, command: Command) {
     :new_jam(_) => @obey(command)
     :hint => {}
     // The others aren't kept for a new jam, since the player hasn't seen it yet.
-    else => if job is :find_hint {
+    else => if job is :find_hint(_, _) {
       @job = none
       @obey(command)
     }
@@ -264,21 +265,22 @@ fn App.obey(edit self, command: Command) {
     :hint => match last_notice {
       :hint(shown) => @play(shown.move)
       :dead_end | :search_ran_out(_) => @notice = last_notice
-      else => (@rolled_to, @job) = (none, :find_hint)
+      else => (@rolled_to, @job) = (none, :find_hint(@game.crossing, @max_hint_positions))
     }
     :new_jam(challenge) => @ask_for_jam(challenge)
     :toggle_rules => (@shows_rules, @notice) = (not @shows_rules, last_notice)
   }
 }
 
-pub fn App.finish_job(edit self) {
-  claim has_finished_job(old self, self)
+// Does nothing unless this is the job that the player is waiting for.
+pub fn App.finish_job(edit self, finished: Finished) {
+  claim if old @job == finished.job { has_finished_job(old self, self) } else { self == old self }
 
-  job = @job.take() else return
-  match job {
-    :find_hint => @find_hint()
-    :make_jam(wanted, number) =>
-      self = App.new(generator.generate(wanted, number), @max_hint_positions)
+  if @job != finished.job { return }
+  @job = none
+  match finished.answer {
+    :searched(outcome) => @report_search(outcome)
+    :made(puzzle) => self = App.new(puzzle, @max_hint_positions)
   }
 }
 
@@ -299,17 +301,17 @@ fn App.ask_for_jam(edit self, challenge: Challenge) {
   @job = :make_jam(wanted, number +% 1)  // After the last number comes 0.
 }
 
-fn App.find_hint(edit self) {
+fn App.report_search(edit self, outcome: Outcome) {
   require @job is none and @rolled_to is none
 
-  // Asking costs no move, and the search starts from the crossing as it is now.
+  // Asking costs no move, and the search started from the crossing as it is now.
+  proved require outcome == solver.solve(@game.crossing, @max_hint_positions)
   claim @game == old @game
-  claim before solver.solve(searched, _) { searched == old @game.crossing }
 
   // There's always an answer, unless every cart has left.
   claim is_from_search(@notice) or @game.crossing.is_cleared()
 
-  match solver.solve(@game.crossing, @max_hint_positions) {
+  match outcome {
     :plan(moves) => if moves.first() is some(move) {
       @selected = move.mover()
       @notice = :hint(Hint { move, swaps: foresee(@game.crossing, move), moves_to_go: moves.size })

@@ -38,6 +38,10 @@ fn loads_after_new_meetings(before: [Cart], after: [Cart]) -> List<List<Flower>>
 
 fn sorted(bunches: [Flower]) -> List<Flower> { bunches.sorted_by(bunch => Int(bunch)) }
 
+fn App.wait(edit self) {
+  if @job is some(job) { @finish_job(jobs.run(job)) }
+}
+
 fn random_command(edit rng: random.Rng) -> Command {
   match rng.below(20) {
     0..=10 => :roll(Direction.all[rng.below(4)])
@@ -58,7 +62,7 @@ test "the rules hold whatever the player does" (seed: u32) {
   for _ in 0..150 {
     command = random_command(edit rng)
     state.perform(command)
-    if rng.below(2) == 0 { state.finish_job() }
+    if rng.below(2) == 0 { state.wait() }
 
     now = state.game.crossing
     latest = history[history.size - 1]
@@ -84,7 +88,7 @@ test "the rules hold whatever the player does" (seed: u32) {
 test "a hint's search has a limit of 2,000,000 positions, in each jam" {
   var state = App.new(generator.generate(:gentle, 1))
   state.perform(each(Command.put_back, :restart, :new_jam(:same)))
-  state.finish_job()
+  state.wait()
   expect state.max_hint_positions == 2_000_000
 }
 
@@ -93,7 +97,7 @@ test "after any detour, hints count down one by one until the jam is cleared" {
   var state = App.new(generator.generate(:gentle, number)), rng = random.new(number)
   for _ in 0..100 {
     state.perform(random_command(edit rng))
-    state.finish_job()
+    state.wait()
   }
 
   // Driving off every cart that can go is the usual way into a dead end.
@@ -106,7 +110,7 @@ test "after any detour, hints count down one by one until the jam is cleared" {
   while not state.game.crossing.is_cleared() {
     state.perform(:put_back)
     state.perform(:hint)
-    state.finish_job()
+    state.wait()
     if state.notice is :hint(hint) {
       expect to_go is none or to_go == hint.moves_to_go
       to_go = hint.moves_to_go - 1
@@ -118,4 +122,21 @@ test "after any detour, hints count down one by one until the jam is cleared" {
   }
 
   expect to_go == 0
+}
+
+test "an answer that comes after its job was called off or replaced changes nothing" {
+  var state = App.new(generator.generate(:gentle, 1))
+  state.perform(:hint)
+  state.wait()
+  state.perform(:hint)
+
+  state.perform(each(Command.hint, :new_jam(:same)))
+  late = jobs.run(state.job else panic("it asked for nothing"))
+  state.perform(:put_back)
+  state.perform(:undo)
+  state.perform(each(Command.put_back, :hint, :new_jam(:harder)))
+
+  before = copy state
+  state.finish_job(late)
+  expect state == before
 }

@@ -3,6 +3,7 @@ import extra/term_ui as ui
 import extra/tui { Style }
 import ./app { App, Command }
 import ./board
+import ./jobs
 import ./orders
 import ./wording
 
@@ -48,7 +49,7 @@ pub fn show(edit state: App) {
     }
   })
 
-  if state.job is not none and ui.every("job", 1ms) { state.finish_job() }
+  if state.job is some(job) and ui.every("job", 1ms) { state.finish_job(jobs.run(job)) }
   if ui.is_pressed(:char('q')) or ui.is_pressed(:char('Q')) { ui.quit() }
 }
 

@@ -39,7 +39,7 @@ pub fn status(state: App) -> Text {
   claim if result.starts_with("There's no way") { state.notice is :dead_end }
   claim if result.starts_with("The search") { state.notice is :search_ran_out(_) }
 
-  if state.job is some(:find_hint) { return "Looking for a way out… Esc calls it off." }
+  if state.job is some(:find_hint(_, _)) { return "Looking for a way out… Esc calls it off." }
   if state.job is some(:make_jam(wanted, _)) {
     return "Wedging carts into a {wanted} jam… Esc calls it off."
   }

@@ -1,0 +1,28 @@
+// Work that can be slow. A job holds all that it needs, so it can be done away from the game.
+import ./generator { Puzzle }
+import ./jam { Jam }
+import ./rating { Rating }
+import ./solver { Outcome }
+
+pub type Job = find_hint(Jam, max_positions: Size) | make_jam(Rating, number: u32)
+
+pub type Answer = searched(Outcome) | made(Puzzle)
+
+// An answer stays with its job, so it can't be taken for the answer to another.
+pub type Finished { pub readonly job: Job, pub readonly answer: Answer }
+  claim match @job {
+    :find_hint(crossing, max_positions) =>
+      @answer == :searched(solver.solve(crossing, max_positions))
+    :make_jam(wanted, number) => @answer == :made(generator.generate(wanted, number))
+  }
+
+pub fn run(job: Job) -> Finished {
+  claim result.job == job
+
+  answer: Answer = match job {
+    :find_hint(crossing, max_positions) => :searched(solver.solve(crossing, max_positions))
+    :make_jam(wanted, number) => :made(generator.generate(wanted, number))
+  }
+
+  Finished { job, answer }
+}

@@ -3,7 +3,7 @@ import extra/term_ui as ui
 import extra/tui { Style }
 import ./app { App, Command }
 import ./board
-import ./jobs
+import ./jobs { Finished }
 import ./orders
 import ./wording
 
@@ -35,7 +35,7 @@ const bindings: List<(tui.Key, Command)> = [
 ]
 
 // This runs again after every key or timer, so only a handler may change the state.
-pub fn show(edit state: App) {
+pub fn show(edit state: App, finished: Finished?) {
   ui.with_size((columns, rows) => {
     if columns < page_width or rows < page_height {
       ui.text(
@@ -44,16 +44,32 @@ pub fn show(edit state: App) {
     } else {
       ui.column(
         padding: ((columns - page_width) / 2, (rows - page_height) / 2),
-        () => page(edit state),
+        () => page(edit state, finished),
       )
     }
   })
 
-  if state.job is some(job) and ui.every("job", 1ms) { state.finish_job(jobs.run(job)) }
   if ui.is_pressed(:char('q')) or ui.is_pressed(:char('Q')) { ui.quit() }
 }
 
-fn page(edit state: App) {
+fn page(edit state: App, finished: Finished?) {
+  if finished is some(work) and state.job == work.job {
+    // Keys that have already been typed are handled before this frame is painted, and they belong
+    // to the wait. So the answer is drawn from a copy, and the game takes it at a timer, which
+    // fires after the frame and before any later key. A delay of 0 would fire at once.
+    var answered = copy state
+    answered.finish_job(work)
+    draw(answered)
+    if ui.after("answer drawn", 1us) { state = answered }
+  } else {
+    draw(state)
+  }
+
+  handle_keys(edit state)
+  if state.shows_rules { rules_dialog(edit state) }
+}
+
+fn draw(state: App) {
   title_line(state)
   carts = state.shown_carts()
   ui.row(height: :fixed(board.height), gap: 1, () => {
@@ -72,9 +88,6 @@ fn page(edit state: App) {
   ui.label("h hint   r restart   n new jam   + harder   - easier   ? rules   q quit", style: Style {
     dim: true,
   })
-
-  handle_keys(edit state)
-  if state.shows_rules { rules_dialog(edit state) }
 }
 
 fn rules_dialog(edit state: App) {

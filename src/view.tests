@@ -7,9 +7,13 @@ fn courier_app() -> App {
   App.new(Puzzle { number: 1, start: courier_jam(), shortest: 6 })
 }
 
-fn render(edit session: ui.Session, edit state: App) -> Text {
-  session.render((edit provider) => with ui.View = edit provider { show(edit state) }).text()
+fn render(edit session: ui.Session, edit state: App, finished: Finished? = none) -> Text {
+  session
+    .render((edit provider) => with ui.View = edit provider { show(edit state, finished) })
+    .text()
 }
+
+fn do_job(state: App) -> Finished? { jobs.run(try state.job) }
 
 // Types these keys, in which < > ^ and v are the arrows, and returns what's on the screen. At each
 // period, and at the end, the player waits for a hint or a new jam.
@@ -25,8 +29,10 @@ fn type_keys(edit state: App, keys: Str) -> Text {
       uses_alt: false,
     )
     _ = render(edit session, edit state)
+    finished = do_job(state)
+    _ = render(edit session, edit state, finished)
     session.advance(1s)
-    _ = render(edit session, edit state)
+    _ = render(edit session, edit state, finished)
   }
 
   render(edit session, edit state)
@@ -229,6 +235,62 @@ test "any other command calls off a search, and does what it usually does" {
 
   // The second 1 clears the message about the swap, as h does.
   expect screen_after("1>> 1h{key}") == screen_after("1>> 1{key}")
+}
+
+test "keys that arrive with an answer belong to the wait, since it hasn't been drawn" {
+  (asking, keys) = (each("h", "n"), each("h", "hh", "u", "1", "n", "\x1b", "\x1bh"))
+  var state = courier_app(), session = ui.Session.new((page_width, page_height))
+  session.send_keys("1\x1b[C {asking}")
+  _ = render(edit session, edit state)
+
+  session.advance(1s)
+  session.send_keys(keys, uses_alt: false)
+  _ = render(edit session, edit state, do_job(state))
+  expect type_keys(edit state, "") == screen_after("1> {asking}{keys}")
+  expect state.game.moves_made() <= 1
+}
+
+test "the very next h plays a hint that has been drawn" {
+  var state = courier_app(), session = ui.Session.new((page_width, page_height))
+  session.send_keys("h")
+  _ = render(edit session, edit state)
+  finished = do_job(state)
+  expect render(edit session, edit state, finished).contains("Hint:")
+
+  session.advance(10us)
+  session.send_keys("h")
+  expect render(edit session, edit state, finished).contains("moves 1")
+}
+
+test "an answer is taken even if it comes in the frame that took the one before" {
+  var state = courier_app(), session = ui.Session.new((page_width, page_height))
+  session.send_keys("h")
+  _ = render(edit session, edit state)
+  finished = do_job(state)
+  for keys in ["", "\x1bh", ""] {
+    session.send_keys(keys, uses_alt: false)
+    _ = render(edit session, edit state, finished)
+    session.advance(1s)
+  }
+
+  expect state.notice is :hint(_)
+}
+
+test "a hint that's found while the window is too small isn't played unseen" {
+  var state = courier_app(), session = ui.Session.new((page_width, page_height))
+  session.send_keys("h")
+  _ = render(edit session, edit state)
+  finished = do_job(state)
+  session.resize((40, 10))
+  for _ in 0..2 {
+    _ = render(edit session, edit state, finished)
+    session.advance(1s)
+  }
+
+  session.resize((page_width, page_height))
+  session.send_keys("h")
+  expect render(edit session, edit state, finished).contains("Hint:")
+  expect state.game.moves_made() == 0
 }
 
 test "n, + and - start the next jam, with no moves or hint left over" {

@@ -4,11 +4,12 @@
 import cli
 import io
 import screen_io { ScreenIo }
+import tasks
 import terminal
 import extra/term_ui as ui
 import ./app { App }
+import ./background { Desk, Work }
 import ./generator
-import ./jobs
 import ./rating { Rating }
 import ./view
 
@@ -26,13 +27,27 @@ const random_jam_count = 100_000
 // How long the program has to finish after a signal such as SIGTERM.
 const time_to_stop = 5s
 
+// After each pass of the view, the background is told what the player is now waiting for.
+fn run_view(edit app: App) -> ui.Ending {
+  options = ui.Options {
+    uses_mouse: false,
+    uses_alt: false,
+    redraw_on: background.job_finished,
+    frame_interval: 0ms,
+  }
+
+  ui.run(edit app, options, (edit draft, edit provider) => with ui.View = edit provider {
+    view.show(edit draft, Work.finished())
+    Work.want(draft.job)
+  })
+}
+
 // Takes over the terminal, runs the view until it ends, and then puts the terminal back.
 fn run_on_screen(edit app: App) -> ui.Ending {
   (ending, received) = terminal.full_screen(time_to_stop, screen => with ScreenIo = screen.io() {
-    options = ui.Options { uses_mouse: false, uses_alt: false }
-    ui.run(edit app, options, (edit draft, edit provider) => with ui.View = edit provider {
-      view.show(edit draft, draft.job.map(job => jobs.run(job)))
-    })
+    with Work = Desk.new() {
+      tasks.cancel_when(() => run_view(edit app), background.do_jobs)
+    }
   })
 
   // If a signal stopped the program, it exits by that signal once main has returned.

@@ -51,3 +51,21 @@ test "a rating or a number that doesn't exist is refused" {
   Env.arguments = each("easy", "busy -1", "busy 4294967296").words().map(word => "{word}")
   expect main() == 2
 }
+
+test "a hint and a new jam appear with no further key" {
+  run_as_written()
+  Env.arguments = ["gentle", "1"]
+  for seconds, key in ["H", "H", "N", "Q"] { Stdin.after(10s * (seconds + 1), key) }
+  expect main() == 0
+  for text in ["Hint: roll cart 1 down 1 square", "moves 1", "Jam 2 · gentle · shortest 8"] {
+    expect Stdout.out.contains(text)
+  }
+}
+
+test "an h that's typed ahead doesn't play the hint" {
+  run_as_written()
+  Env.arguments = ["gentle", "1"]
+  Stdin.after(1s, "h".repeat(100))
+  Stdin.after(10s, "q")
+  expect main() == 0 and Stdout.out.contains("Hint:") and not Stdout.out.contains("moves 1")
+}

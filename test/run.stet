@@ -1,11 +1,14 @@
 // Types into the built program, PROGRAM, on a terminal of its own, and checks what it draws.
 // It clears one of the largest jams by hints, which also shows that the searches are quick enough.
-// Then it runs a search to its real limit.
+// Then it runs a search to its real limit, and interrupts the longest waits.
 import exec
 import net
 import settings
 import tasks
 import extra/tui
+
+// How long a key may take to act during a wait.
+const promptly = 250ms
 
 // A message may be wrapped over several lines.
 fn shows(screen: tui.Pane, text: Str) -> Bool {
@@ -20,8 +23,34 @@ fn wait_for(terminal: net.Conn, edit screen: tui.Pane, text: Str, patience: Dura
   }
 }
 
-// Starts the program on this gridlock jam, plays it, and quits.
-fn run<E>(jam: Int, play: fn(net.Conn, edit tui.Pane) fails E) {
+// Types the keys, and fails unless the screen then shows `text` promptly.
+fn interrupt(terminal: net.Conn, edit screen: tui.Pane, keys: Str, text: Str) {
+  typed_at = Clock.monotonic()
+  terminal.add(keys.bytes)
+  wait_for(terminal, edit screen, text)
+  if Clock.monotonic() - typed_at > promptly { panic("it was slow to show {text}") }
+}
+
+// Fails if the program draws anything in this time, which should be what the job would have taken.
+fn expect_silence(terminal: net.Conn, edit screen: tui.Pane, time: Duration) {
+  while (tasks.limit_waits(100ms, () => terminal.next()) catch _ { none }) is some(output) {
+    _ = screen.push(output)  // This is the rest of the last frame.
+  }
+
+  if shows(screen, "Esc calls it off") { panic("it's still waiting") }
+  if (tasks.limit_waits(time, () => terminal.next()) catch _ { none }) is not none {
+    panic("it drew something later")
+  }
+}
+
+// Starts the program on this gridlock jam, plays it, and quits with `last_key`. Returns the
+// processor time that it used.
+fn run<E>(
+  jam: Int,
+  play: fn(net.Conn, edit tui.Pane) fails E,
+  last_key: Str = "q",
+  status: Int = 0,
+) -> Duration {
   program = settings.program("PROGRAM") else panic("PROGRAM isn't set")
   options = exec.Start {
     input: :terminal,
@@ -35,11 +64,17 @@ fn run<E>(jam: Int, play: fn(net.Conn, edit tui.Pane) fails E) {
   terminal = Exec.stream(child, :input) else panic("it has no terminal")
   var screen = tui.Pane.new(80, 24, 0)
   play(terminal, edit screen)
-  terminal.add("q".bytes)
+  typed_at = Clock.monotonic()
+  terminal.add(last_key.bytes)
 
   // Read to the end, since it can't end while the terminal's buffer is full.
   while tasks.limit_waits(10s, () => terminal.next()) is not none {}
-  if not exec.wait_for_end(child) is :exited(0) { panic("it didn't end cleanly") }
+  _ = Exec.wait_without_reaping(child)
+  if Clock.monotonic() - typed_at > promptly { panic("it was slow to end") }
+
+  :ok(user, system, _) = Exec.resource_usage(child) else panic("its processor time isn't known")
+  if exec.wait_for_end(child) != :exited(status) { panic("it didn't end with status {status}") }
+  1us * (user + system)
 }
 
 fn clear_by_hints(terminal: net.Conn, edit screen: tui.Pane) {
@@ -60,7 +95,7 @@ fn clear_by_hints(terminal: net.Conn, edit screen: tui.Pane) {
 }
 
 // Few positions need so long a search. This one was found by making random moves.
-fn run_the_search_out(terminal: net.Conn, edit screen: tui.Pane) {
+fn reach_long_position(terminal: net.Conn, edit screen: tui.Pane) {
   wait_for(terminal, edit screen, "Jam 30 · gridlock · shortest 18")
   var keys = "1> 5< 5> 8< 8< 1< 6>> 8> 2vv 1> 8> 1<< 5< 5> 1> "
   keys.add("2^ 5< 1< 8< 8< 1> 8>> 2v 1< 8< 5> 5< 3< 8> 4< ")
@@ -70,11 +105,91 @@ fn run_the_search_out(terminal: net.Conn, edit screen: tui.Pane) {
 
   terminal.add(keys.bytes)
   wait_for(terminal, edit screen, "moves 30")
-  terminal.add("h".bytes)
+}
+
+fn start_long_search(terminal: net.Conn, edit screen: tui.Pane) {
+  reach_long_position(terminal, edit screen)
+  interrupt(terminal, edit screen, "h", "Looking for a way out")
+}
+
+fn start_slow_jam(terminal: net.Conn, edit screen: tui.Pane) {
+  wait_for(terminal, edit screen, "Jam 113 · gridlock")
+  interrupt(terminal, edit screen, "n", "Wedging carts")
+}
+
+fn call_off_then_run_the_search_out(terminal: net.Conn, edit screen: tui.Pane) {
+  start_long_search(terminal, edit screen)
+  board = screen.frame(0).text().cut_text("Looking").0
+  interrupt(terminal, edit screen, "\x1b", "Cart 4")
+  expect_silence(terminal, edit screen, 2s)
+  if not screen.frame(0).text().starts_with(board) { panic("Esc changed the board") }
+
+  interrupt(terminal, edit screen, "h", "Looking for a way out")
   wait_for(terminal, edit screen, "The search ran out after 2,000,000 positions", patience: 60s)
 }
 
+fn undo_then_repeat_h_during_searches(terminal: net.Conn, edit screen: tui.Pane) {
+  start_long_search(terminal, edit screen)
+  interrupt(terminal, edit screen, "u", "Took back a move.")
+  expect_silence(terminal, edit screen, 2s)
+  wait_for(terminal, edit screen, "moves 29")
+
+  interrupt(terminal, edit screen, "uh", "Looking for a way out")
+  terminal.add("hh".bytes)
+  hint = "Hint: roll cart 3 left through its gate. 17 to go; h plays it."
+  wait_for(terminal, edit screen, hint, patience: 60s)
+  wait_for(terminal, edit screen, "moves 28")
+  interrupt(terminal, edit screen, "h", "Cart 3 rolls away with 1 rose.")
+  wait_for(terminal, edit screen, "moves 29")
+}
+
+fn call_off_a_new_jam(terminal: net.Conn, edit screen: tui.Pane) {
+  wait_for(terminal, edit screen, "Jam 113 · gridlock")
+  terminal.add("1\x1b[C ".bytes)
+  wait_for(terminal, edit screen, "Swapped iris for lily with cart 3.")
+  interrupt(terminal, edit screen, "n", "Wedging carts")
+  interrupt(terminal, edit screen, "\x1b", "Cart 1")
+  expect_silence(terminal, edit screen, 4s)
+  if not shows(screen, "Jam 113") or not shows(screen, "moves 1") { panic("Esc lost the game") }
+  interrupt(terminal, edit screen, "u", "Took back a move.")
+}
+
+fn call_off_then_wait_for_the_jam(terminal: net.Conn, edit screen: tui.Pane) {
+  call_off_a_new_jam(terminal, edit screen)
+  terminal.add("n".bytes)
+  wait_for(terminal, edit screen, "Jam 114 · gridlock · shortest 19", patience: 60s)
+}
+
+fn type_during_a_new_jam(terminal: net.Conn, edit screen: tui.Pane) {
+  start_slow_jam(terminal, edit screen)
+  terminal.add("hh1".bytes)
+
+  // The emulator forgets what it showed, so that only a redraw can bring the message back.
+  screen = tui.Pane.new(80, 24, 0)
+  interrupt(terminal, edit screen, "\x0c", "Wedging carts")
+  _ = Exec.resize(terminal, 10, 40)
+  interrupt(terminal, edit screen, "", "The crossing needs")
+  _ = Exec.resize(terminal, 24, 80)
+  interrupt(terminal, edit screen, "", "Wedging carts")
+
+  wait_for(terminal, edit screen, "Jam 114 · gridlock · shortest 19 · moves 0", patience: 60s)
+  expect_silence(terminal, edit screen, 500ms)
+  if not shows(screen, "Choose a cart by its number") { panic("a key was kept for the new jam") }
+}
+
 fn main() {
-  run(9, clear_by_hints)
-  run(30, run_the_search_out)
+  _ = run(9, clear_by_hints)
+  _ = run(30, call_off_then_run_the_search_out)
+  _ = run(30, undo_then_repeat_h_during_searches)
+  _ = run(113, type_during_a_new_jam)
+  for (key, status) in [("q", 0), ("\x03", 130)] {
+    _ = run(30, start_long_search, key, status)
+    _ = run(113, start_slow_jam, key, status)
+  }
+
+  // A jam that went on being made after Esc would cost as much as one that's waited for.
+  (called_off, made) = (run(113, call_off_a_new_jam), run(113, call_off_then_wait_for_the_jam))
+  if called_off > made / 2 {
+    panic("calling off a jam took {called_off}, and making it {made}")
+  }
 }

@@ -305,6 +305,7 @@ fn App.report_search(edit self, outcome: Outcome) {
   require @job is none and @rolled_to is none
 
   // Asking costs no move, and the search started from the crossing as it is now.
+  proved require solver.solve(@game.crossing, @max_hint_positions) returns _
   proved require outcome == solver.solve(@game.crossing, @max_hint_positions)
   claim @game == old @game
 
@@ -324,6 +325,8 @@ fn App.report_search(edit self, outcome: Outcome) {
 fn App.pending_slide(self) -> Move? { :slide(try @selected, try @rolled_to) }
 
 fn App.choose(edit self, index: Size) {
+  require @job is none
+
   if index >= @game.crossing.carts.size {
     @notice = :no_such_cart(index)
   } else if @game.crossing.carts[index].has_left {
@@ -335,6 +338,8 @@ fn App.choose(edit self, index: Size) {
 }
 
 fn App.choose_next(edit self) {
+  require @job is none
+
   count = @game.crossing.carts.size
   first = if @selected is some(current) { current + 1 } else { 0 }
   for step in 0..count {
@@ -344,7 +349,7 @@ fn App.choose_next(edit self) {
 }
 
 fn App.roll(edit self, direction: Direction) {
-  require @notice is :quiet
+  require @notice is :quiet and @job is none
   claim has_rolled(old self, direction, self)
 
   mover = @selected else return
@@ -362,10 +367,13 @@ fn App.roll(edit self, direction: Direction) {
 }
 
 fn App.stop(edit self) {
+  require @job is none
+
   if @pending_slide() is some(move) { @play(move) }
 }
 
 fn App.play(edit self, move: Move) {
+  require @job is none
   claim if is_legal(old @game.crossing.carts, move) {
     has_played(old @game, move, @game)
   } else {
@@ -388,6 +396,8 @@ fn App.play(edit self, move: Move) {
 
 // If a cart is rolling, this only puts it back.
 fn App.undo(edit self) {
+  require @job is none
+
   if @rolled_to.take() is none {
     @notice = if @game.undo() { :undone } else { :nothing_to_undo }
   }

@@ -11,9 +11,10 @@ pub type Answer = searched(Outcome) | made(Puzzle)
 // An answer stays with its job, so it can't be taken for the answer to another.
 pub type Finished { pub readonly job: Job, pub readonly answer: Answer }
   claim match @job {
-    :find_hint(crossing, max_positions) =>
-      @answer == :searched(solver.solve(crossing, max_positions))
-    :make_jam(wanted, number) => @answer == :made(generator.generate(wanted, number))
+    :find_hint(crossing, max_positions) => solver.solve(crossing, max_positions) returns _
+      and @answer == :searched(solver.solve(crossing, max_positions))
+    :make_jam(wanted, number) => generator.generate(wanted, number) returns _
+      and @answer == :made(generator.generate(wanted, number))
   }
 
 pub fn run(job: Job) -> Finished {

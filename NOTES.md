@@ -23,7 +23,7 @@
 - U, H, R, N and Q do just what the small letters do.
 - Choosing a cart stops one that's rolling, with any swaps that causes. Undo and asking for a hint put it back instead, even if the search is then called off.
 - A hint's search gives up after 2,000,000 positions. If it has no move to offer, another h leaves its answer on the screen, and doesn't search again.
-- During a search, or the wait for a new jam, q and Ctrl-C end the game with their usual statuses. Esc calls the work off and does nothing else, and the waiting message says so. Resizing, Ctrl-L and Ctrl-Z leave the work going. A key acts within about a quarter of a second.
+- During a search, or the wait for a new jam, q and Ctrl-C end the game with their usual statuses. Esc calls the work off and does nothing else, and the waiting message says so. Resizing, Ctrl-L and Ctrl-Z leave the work going. A key acts within about a quarter of a second. Esc takes 50 ms to be told from an arrow key, so one in the last 50 ms of a wait comes too late.
 - During a search, h does nothing, and a key with no command leaves the search going. Any other command calls it off, and then does what it usually does.
 - During the wait for a new jam, n, + and - skip on to a further one. Esc leaves the old jam as it was, with any rolling cart, and the next n, + or - counts from that jam. The message that was there before, even a hint, doesn't come back. Every other command does nothing, then or later.
 - Work that was called off never shows its result, and stops using the processor. The next h searches afresh.

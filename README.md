@@ -21,15 +21,17 @@ This is cart 8. It points at its gate, and the striped square is its hatch. When
 | 1 to 8, Tab | Choose a cart |
 | Arrows | Roll it along its lane, or out through its gate |
 | Space, Enter | Stop it there. That's one move, and so is leaving |
-| Esc | Put it back without stopping |
+| Esc | Put it back without stopping, or call off a wait |
 | u, Backspace | Undo |
-| h | Show a hint. Press it again to play that move |
+| h | Show a hint. Once it's shown, press h again to play that move |
 | r | Restart this jam |
 | n, +, - | Make a new jam: of the same rating, harder or easier |
 | ? | Show the rules |
 | q | Quit |
 
 Capital letters work too.
+
+A hint or a new jam can take a few seconds. Meanwhile Esc calls it off, and q or Ctrl-C quits. During a search h does nothing, and any other command calls the search off and then acts as usual. During the wait for a new jam, n, + and - skip on to a further one, and the other commands do nothing.
 
 A jam is rated by its shortest solution: *gentle* up to 9 moves, *busy* up to 13, *tangled* up to 17, and *gridlock* beyond that.
 
@@ -44,12 +46,16 @@ For every jam and every move (src/geometry.stet, src/trading.stet, src/jam.stet 
 
 These claims describe squares and meetings in their own terms, in src/geometry.stet, so they don't rely on the code's geometry.
 
-For whatever the player does (src/app.stet and `status` in src/wording.stet):
+For whatever the player does (src/app.stet, src/jobs.stet and `status` in src/wording.stet):
 - A game gets from its start to the present crossing only by legal moves, and a rolling cart never overlaps another.
 - A hint on the screen is the first move of a plan that clears the jam from the current flowers and positions. Its swaps are the ones that the move makes, and its count is that plan's length. Asking again plays that move.
 - "There's no way" and "The search ran out" are shown only while that's the search's answer for the current crossing.
-- Rolling takes the chosen cart one square, or out, whenever the rules allow it. Stopping, putting back, undoing, restarting and choosing a cart by its number do what they say, and no command makes a move other than the one that's rolled or hinted.
-- A command that arrives while a search or a new jam is waiting does the same, once that's finished. Only asking for another jam doesn't wait.
+- When there's no wait, rolling takes the chosen cart one square, or out, whenever the rules allow it. Stopping, putting back, undoing, restarting and choosing a cart by its number do what they say, and no command makes a move other than the one that's rolled or hinted.
+- Asking for a hint puts a rolling cart back. During the search h changes nothing, and any other command calls it off and then does the same as usual.
+- Asking for a new jam moves nothing. During that wait, only Esc and asking for a further jam change anything.
+- Esc calls off either wait, and leaves the carts, flowers, chosen cart, moves and undo as they were, with any cart that's still rolling.
+- An answer is taken only if it's for the very search or jam that's being waited for. Any other changes nothing.
+- h makes no move unless a hint is the current message. That it has been drawn by then is only tested.
 - Asking for a hint doesn't start another search while the last one's answer is on the screen.
 
 These proofs start at the command that a key stands for, and end at the carts and the message that are handed to the screen.
@@ -68,5 +74,7 @@ The search itself isn't proved. Every plan that it finds, for a hint or a new ja
 - That a search gives up at its limit and doesn't call that a dead end, and that a hint's limit is 2,000,000 positions. test/run.stet reaches that in the built program.
 - That some cart in a new jam has to make way for another, and that a number always gives the same jam.
 - That making a jam finishes. It tries random jams until one fits, which for a gridlock can take a few seconds.
+- That a hint or a new jam is drawn before any key can act on it (src/view.tests).
+- That the work goes on in the background (src/background.stet), that keys act within a quarter of a second meanwhile, and that work which is called off stops using the processor. test/run.stet tries those in the built program, with quitting, resizing and Ctrl-L. Ctrl-Z during a wait has only been tried by hand.
 - Which key gives which command, which cart Tab chooses, and which rating and number n, + and - ask for.
 - The wording of a hint, the other messages, such as the swaps that a stop announces, and all the drawing.

@@ -1,7 +1,10 @@
 // Carts and jams that the tests share.
 import random
 import ./cart { Cart, Coordinate, Direction, Flower, side }
-import ./jam { Jam }
+import ./entry { Entry }
+import ./game { Game }
+import ./generator { Puzzle }
+import ./jam { Jam, Move }
 
 // Reads flowers by their initials, so "ri" is a rose and then an iris.
 pub fn flowers(initials: Str) -> List<Flower> {
@@ -66,4 +69,27 @@ pub fn courier_jam() -> Jam {
     cart_at(:left, lane: 1, depth: 2, has: "l", wants: "l"),
     cart_at(:left, lane: 2, has: "i", wants: "r"),
   ])
+}
+
+pub fn courier_puzzle(number: u32 = 1) -> Puzzle {
+  Puzzle { number, start: courier_jam(), shortest: 6 }
+}
+
+// Clears the courier jam in 6 moves, and two more for each detour.
+pub fn courier_solution(detours: Size = 0) -> List<Move> {
+  var moves = List<Move>()
+  for _ in 0..detours { moves += [:slide(2, 1), :slide(2, 0)] }
+  moves + [:slide(0, 2), :slide(1, 0), :slide(0, 0), :leave(0), :leave(1), :leave(2)]
+}
+
+// An attempt at the courier jam that was begun and played at this second.
+pub fn courier_entry(
+  moves: [Move],
+  second: u32,
+  had_help: Bool = false,
+  number: u32 = 1,
+) -> Frozen<Entry> {
+  played = Game.replay(courier_puzzle(number), moves) else panic("the rules forbid a move")
+  at = Moment.from_seconds(second)
+  Frozen.of(Entry.new(played, at, at, had_help))
 }

@@ -1,0 +1,61 @@
+// An entry for each jam that has been played.
+import ./entry { Entry, keeps_scores }
+import ./generator { Puzzle }
+import ./rating { Rating }
+
+pub type JamName = (Rating, u32)
+
+// The entries are shared, since the book is copied several times for each key.
+pub type Book { pub readonly entries: Map<JamName, Frozen<Entry>> = Map() }
+  claim every name, kept in @entries { name == name_of(kept.puzzle) }
+
+pub fn name_of(puzzle: Puzzle) -> JamName { (puzzle.rating(), puzzle.number) }
+
+// Whether no jam has left the book, and no score has got worse.
+pub spec fn loses_nothing(before: Book, after: Book) -> Bool {
+  every name, was in before.entries {
+    after.entries.get(name) is some(now)
+      and (now.puzzle != was.puzzle or keeps_scores(now.value, was.value))
+  }
+}
+
+pub fn Book.new() -> Book { Book {} }
+
+pub fn Book.entry_for(self, puzzle: Puzzle) -> Frozen<Entry>? {
+  kept = try @entries.get(name_of(puzzle))
+  if kept.puzzle == puzzle { kept } else { none }
+}
+
+// Adding something twice changes nothing, so a save that may have worked can be tried again.
+pub fn Book.add(edit self, take added: Frozen<Entry>) {
+  claim loses_nothing(old self, self)
+  claim @entries.get(name_of(old added.puzzle)) is some(now)
+    and now.puzzle == old added.puzzle
+    and keeps_scores(now.value, old added.value)
+
+  // If another version of the game made other carts for this name, its moves mean nothing here.
+  name = name_of(added.puzzle)
+  @entries[name] = if @entry_for(added.puzzle) is some(kept) {
+    Frozen.of(kept.merged_with(added.value))
+  } else {
+    added
+  }
+}
+
+pub fn Book.add_all(edit self, other: Book) {
+  for _, added in other.entries { @add(added) }
+}
+
+pub fn Book.played_last(self) -> Frozen<Entry>? {
+  @entries.values().max_by(each => each.latest.played_at)
+}
+
+pub fn Book.most_recent_first(self) -> List<Frozen<Entry>> {
+  @entries.values().sorted_by(each => each.latest.played_at).reversed()
+}
+
+// The time to give a play. It's after every other, even if the clock has been put back.
+pub fn Book.time_for_play(self, now: Moment) -> Moment {
+  last = @played_last() else return now
+  max(now, last.latest.played_at + 1us)
+}

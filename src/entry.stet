@@ -1,0 +1,94 @@
+// What the book holds about one jam: the latest attempt, and the two best scores.
+import ./game { Game }
+import ./generator { Puzzle }
+import ./jam { Move, is_solution }
+
+// An attempt is known by when it was first played, even in another window that picks it up.
+pub data Attempt { begun_at: Moment, played_at: Moment, moves: List<Move> }
+
+// The moves of a game that was finished, or none if there hasn't been one.
+pub type Score = List<Move>?
+
+pub type Entry {
+  pub readonly puzzle: Puzzle,  // so that it needn't be made again
+  pub readonly latest: Attempt,
+  pub readonly is_cleared: Bool,  // by the latest attempt
+  // When each attempt that has had help was begun. Another window may still be playing an old one.
+  pub readonly helped_attempts: Set<Moment>,
+  pub readonly best_alone: Score,
+  pub readonly best_with_help: Score,
+}
+  // A best score is a game that clears the jam by the rules.
+  claim if @best_alone is some(moves) { is_solution(@puzzle.start, moves) }
+  claim if @best_with_help is some(moves) { is_solution(@puzzle.start, moves) }
+
+// Whether `score` is at least as good as `other`.
+pub spec fn is_no_worse(score: Score, other: Score) -> Bool {
+  if other is some(longer) { score is some(moves) and moves.size <= longer.size }
+}
+
+pub spec fn keeps_scores(entry: Entry, other: Entry) -> Bool {
+  is_no_worse(entry.best_alone, other.best_alone)
+    and is_no_worse(entry.best_with_help, other.best_with_help)
+}
+
+// The entry for a jam that has had only this attempt.
+pub fn Entry.new(game: Game, begun_at: Moment, played_at: Moment, had_help: Bool) -> Entry {
+  claim result.puzzle == game.puzzle and result.latest.moves == game.moves
+  claim result.had_help() == had_help and result.is_cleared == game.crossing.is_cleared()
+  claim result.best_alone == if result.is_cleared and not had_help { game.moves } else { none }
+  claim result.best_with_help == if result.is_cleared and had_help { game.moves } else { none }
+
+  is_cleared = game.crossing.is_cleared()
+  var helped_attempts = Set<Moment>()
+  if had_help { helped_attempts.add(begun_at) }
+  Entry {
+    puzzle: game.puzzle,
+    latest: Attempt { begun_at, played_at, moves: game.moves },
+    is_cleared,
+    helped_attempts,
+    best_alone: if is_cleared and not had_help { game.moves } else { none },
+    best_with_help: if is_cleared and had_help { game.moves } else { none },
+  }
+}
+
+// Whether the latest attempt has.
+pub fn Entry.had_help(self) -> Bool { @helped_attempts.has(@latest.begun_at) }
+
+pub fn Entry.has_new_best_over(self, other: Entry) -> Bool {
+  claim result == not keeps_scores(other, self)
+
+  beats(@best_alone, other.best_alone) or beats(@best_with_help, other.best_with_help)
+}
+
+pub fn Entry.is_cleared_alone_in_shortest(self) -> Bool { @best_alone?.size == @puzzle.shortest }
+
+// Keeps the attempt that was played last, and the better of each score.
+pub fn Entry.merged_with(self, other: Entry) -> Entry {
+  require other.puzzle == @puzzle
+  claim result.puzzle == @puzzle and keeps_scores(result, self) and keeps_scores(result, other)
+  claim result.best_alone == @best_alone or result.best_alone == other.best_alone
+  claim result.best_with_help == @best_with_help or result.best_with_help == other.best_with_help
+  claim result.latest
+    == if other.latest.played_at < @latest.played_at { @latest } else { other.latest }
+  claim every begun_at: Moment {
+    result.helped_attempts.has(begun_at)
+      == (@helped_attempts.has(begun_at) or other.helped_attempts.has(begun_at))
+  }
+
+  Entry {
+    ..if other.latest.played_at < @latest.played_at { self } else { other },
+    helped_attempts: @helped_attempts.union(other.helped_attempts),
+    best_alone: better(@best_alone, other.best_alone),
+    best_with_help: better(@best_with_help, other.best_with_help),
+  }
+}
+
+fn beats(score: Score, other: Score) -> Bool {
+  moves = score else return false
+  moves.size < (other?.size else return true)
+}
+
+fn better(score: Score, other: Score) -> Score {
+  if beats(other, score) { other } else { score }
+}

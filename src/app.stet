@@ -1,4 +1,6 @@
 // What the player can do, and what the program has to tell them. It knows nothing of the screen.
+import ./book { Book }
+import ./bookkeeper { Bookkeeper }
 import ./cart { Cart, Coordinate, Direction, Flower }
 import ./game { Game }
 import ./generator { Puzzle }
@@ -47,6 +49,7 @@ pub type Notice =
 
 pub type App {
   pub readonly game: Game,
+  pub readonly keeper: Bookkeeper,
   pub readonly selected: Size? = none,
   pub readonly notice: Notice = :quiet,
   // What the player is waiting for. A command only asks for it, and never does the work.
@@ -61,6 +64,8 @@ pub type App {
     reports_search(@notice, @game.crossing, @max_hint_positions) and @rolled_to is none
   }
   claim if @job is not none { @notice is :quiet }
+  // Help is never shown in an attempt that counts as alone.
+  claim if @notice is :hint(_) | :dead_end { @keeper.had_help }
   // A search is only awaited while it's for the current flowers and positions.
   claim if @job is some(:find_hint(searched, max_positions)) {
     searched == @game.crossing and max_positions == @max_hint_positions and @rolled_to is none
@@ -194,7 +199,7 @@ spec fn has_finished_job(before: App, after: App) -> Bool {
 }
 
 pub fn App.new(take puzzle: Puzzle, max_hint_positions: Size = hint_positions) -> App {
-  App { game: Game.new(puzzle), max_hint_positions }
+  App { game: Game.new(puzzle), keeper: Bookkeeper.new(Book.new()), max_hint_positions }
 }
 
 // The carts as the player sees them, including one that's still rolling.
@@ -261,7 +266,7 @@ fn App.obey(edit self, command: Command) {
     :stop => @stop()
     :put_back => @rolled_to = none
     :undo => @undo()
-    :restart => self = App.new(@game.puzzle, @max_hint_positions)
+    :restart => @restart()
     :hint => match last_notice {
       :hint(shown) => @play(shown.move)
       :dead_end | :search_ran_out(_) => @notice = last_notice
@@ -280,8 +285,25 @@ pub fn App.finish_job(edit self, finished: Finished) {
   @job = none
   match finished.answer {
     :searched(outcome) => @report_search(outcome)
-    :made(puzzle) => self = App.new(puzzle, @max_hint_positions)
+    :made(puzzle) => @open(puzzle)
   }
+}
+
+fn App.open(edit self, take puzzle: Puzzle) {
+  @set_game(Game.new(puzzle))
+  @keeper.begin_attempt()
+}
+
+fn App.restart(edit self) {
+  changes_something = @game.moves_made() > 0 or @keeper.had_help
+  @set_game(Game.new(@game.puzzle))
+  @keeper.begin_attempt()
+  if changes_something { @keeper.record(@game) }
+}
+
+// No cart is left chosen or rolling, and no message is left showing.
+fn App.set_game(edit self, take game: Game) {
+  self = App { game, keeper: @keeper, max_hint_positions: @max_hint_positions }
 }
 
 fn App.ask_for_jam(edit self, challenge: Challenge) {
@@ -320,6 +342,8 @@ fn App.report_search(edit self, outcome: Outcome) {
     :dead_end => @notice = :dead_end
     :ran_out => @notice = :search_ran_out(@max_hint_positions)
   }
+
+  if @notice is :hint(_) | :dead_end { @keeper.record(@game, shows_help: true) }
 }
 
 fn App.pending_slide(self) -> Move? { :slide(try @selected, try @rolled_to) }
@@ -386,6 +410,7 @@ fn App.play(edit self, move: Move) {
     return
   }
 
+  @keeper.record(@game)
   @rolled_to = none
   match move {
     :slide(_, _) => @notice = :stopped(swaps_between(before, @game.crossing, partners))
@@ -400,6 +425,7 @@ fn App.undo(edit self) {
 
   if @rolled_to.take() is none {
     @notice = if @game.undo() { :undone } else { :nothing_to_undo }
+    if @notice is :undone { @keeper.record(@game) }
   }
 }
 

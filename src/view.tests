@@ -125,7 +125,6 @@ test "a key that does nothing says why" {
 }
 
 test "clearing the jam compares the moves with the shortest way" {
-  solution = "1>> 2<< 1<< <2<3<"
   expect screen_after(solution).contains("delivered in 6 moves! There's no shorter way.")
   expect screen_after("3> < {solution}").contains("delivered in 8 moves! It can be done in 6.")
 }
@@ -296,7 +295,10 @@ test "a hint that's found while the window is too small isn't played unseen" {
 test "n, + and - start the next jam, with no moves or hint left over" {
   var state = courier_app()
   expect type_keys(edit state, "1>> h.n").contains("Jam 2 · gentle")
-  expect state == App.new(generator.generate(:gentle, 2))
+  fresh = App.new(generator.generate(:gentle, 2))
+  expect state.game == fresh.game and state.notice is :quiet and state.job is none
+  expect state.selected is none and state.shown_carts() == fresh.shown_carts()
+  expect not state.shows_rules and not state.keeper.had_help
   expect type_keys(edit state, "+").contains("Jam 3 · busy")
   expect type_keys(edit state, "n").contains("Jam 4 · busy")
   expect type_keys(edit state, "+++-").contains("Jam 8 · tangled")
@@ -367,4 +369,62 @@ test "the rules don't take Ctrl-C, Ctrl-L or Ctrl-Z" {
 test "a rolling cart's swap is still announced after a key is refused" {
   screen = screen_after("1>> 2<< 1<<<")
   expect screen.contains("Cart 1 can't leave") and screen.contains("and swap lily for iris")
+}
+
+const solution = "1>> 2<< 1<< <2<3<"
+const detour = "3> < "
+
+// Each jam in the book, most recently played first, as its number and its latest attempt's moves.
+fn attempts(state: App) -> List<(u32, Size)> {
+  state.keeper.book.most_recent_first().map(each => (each.puzzle.number, each.latest.moves.size))
+}
+
+fn scores(state: App) -> (Size?, Size?) {
+  kept = state.keeper.book.entry_for(state.game.puzzle) else panic("it isn't in the book")
+  (kept.best_alone?.size, kept.best_with_help?.size)
+}
+
+test "a move, help, or an undo or restart that changes something, is written in the book" {
+  (keys, moves) =
+    each(("1> ", 1), ("2<<<", 1), ("1>2", 1), ("h", 0), ("h.h", 1), ("1> u", 0), ("1> r", 0))
+  var state = courier_app()
+  _ = type_keys(edit state, keys)
+  expect attempts(state) == [(1, moves)]
+}
+
+test "nothing else is" {
+  var state = courier_app()
+  _ = type_keys(
+    edit state,
+    each("1>", "1>< ", "1<", "u", "1>u", "r", "1>r", "h\x1b", "h1", "?", "n"),
+  )
+  expect attempts(state) == []
+}
+
+test "a victory says whether it was alone, and whether it's a new best" {
+  var state = courier_app()
+  for (keys, praise, alone, with_help) in [
+    ("{detour}{solution}", "You did it alone. A new best! Press", some(8), none),
+    ("h", "You did it alone. A new best! Press", 8, none),
+    ("u3<", "You did it alone. Press", 8, none),
+    ("r{solution}", "You did it alone. A new best! Press", 6, none),
+    ("r{detour}{solution}", "You did it alone. Press", 6, none),
+    ("uh.h", "You had help. A new best! Press", 6, some(8)),
+    ("{"u".repeat(8)}{solution}", "You had help. A new best! Press", 6, 6),
+    ("rh.r{solution}", "You did it alone. Press", 6, 6),
+  ] {
+    expect type_keys(edit state, keys).contains(praise) and scores(state) == (alone, with_help)
+  }
+}
+
+test "\"no way\" is help, and undoing doesn't wash it out" {
+  expect screen_after("2<<<h.u{solution}").contains("You had help.")
+}
+
+test "a search that was called off, or ran out, isn't help" {
+  expect screen_after("h\x1b{solution}").contains("You did it alone.")
+
+  var state = App.new(courier_app().game.puzzle, max_hint_positions: 5)
+  expect type_keys(edit state, "h").contains("ran out") and attempts(state) == []
+  expect type_keys(edit state, solution).contains("You did it alone.")
 }

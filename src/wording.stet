@@ -1,5 +1,6 @@
 // What the program says to the player.
 import ./app { App, Hint, Swap }
+import ./bookkeeper { Bookkeeper }
 import ./cart { Cart, Flower }
 import ./game { Game }
 import ./jam { Refusal }
@@ -44,7 +45,7 @@ pub fn status(state: App) -> Text {
     return "Wedging carts into a {wanted} jam… Esc calls it off."
   }
 
-  if state.game.crossing.is_cleared() { return victory(state.game) }
+  if state.game.crossing.is_cleared() { return victory(state.game, state.keeper) }
 
   swaps = state.coming_swaps() else return news(state)
   offer = if swaps.is_empty() {
@@ -74,7 +75,7 @@ fn news(state: App) -> Text {
   }
 }
 
-fn victory(won: Game) -> Text {
+fn victory(won: Game, keeper: Bookkeeper) -> Text {
   (moves, shortest) = (won.moves_made(), won.puzzle.shortest)
   verdict = if moves == shortest {
     "There's no shorter way."
@@ -82,7 +83,9 @@ fn victory(won: Game) -> Text {
     "It can be done in {shortest}."
   }
 
-  "Every order delivered in {moves} moves! {verdict}\nPress n for another jam, or + for a harder one."
+  credit = if keeper.had_help { "You had help." } else { "You did it alone." }
+  praise = if keeper.is_new_best { "{credit} A new best!" } else { "{credit}" }
+  "Every order delivered in {moves} moves! {verdict}\n{praise} Press n for another jam, or + for a harder one."
 }
 
 fn prompt(carts: [Cart], selected: Size?) -> Text {

@@ -1,0 +1,42 @@
+// Writes the attempt that's being played into this window's copy of the book.
+import ./book { Book, loses_nothing }
+import ./entry { Entry }
+import ./game { Game }
+
+pub type Bookkeeper {
+  pub readonly book: Book,
+  // These three are about the attempt that's being played.
+  pub readonly had_help: Bool = false,
+  pub readonly is_new_best: Bool = false,  // whether its last play set or lowered a score
+  begun_at: Moment? = none,                // none until it's played
+  now: Moment = Moment.epoch(),
+}
+
+pub fn Bookkeeper.new(take book: Book) -> Bookkeeper { Bookkeeper { book } }
+
+pub fn Bookkeeper.begin_attempt(edit self) {
+  (@had_help, @is_new_best, @begun_at) = (false, false, none)
+}
+
+// Call this after each play.
+pub fn Bookkeeper.record(edit self, game: Game, shows_help: Bool = false) {
+  claim if old @had_help or shows_help { @had_help }
+  claim loses_nothing(old @book, @book)
+
+  kept = @book.entry_for(game.puzzle)
+  played_at = @book.time_for_play(@now)
+  begun_at = @begun_at else played_at
+  @begun_at = begun_at
+
+  // The help may have been shown in another window.
+  if shows_help or kept?.helped_attempts.has(begun_at) == true { @had_help = true }
+
+  played = Frozen.of(Entry.new(game, begun_at, played_at, @had_help))
+  @is_new_best = if kept is some(earlier) {
+    played.has_new_best_over(earlier.value)
+  } else {
+    played.is_cleared
+  }
+
+  @book.add(played)
+}

@@ -1,5 +1,5 @@
 // What the player can do, and what the program has to tell them. It knows nothing of the screen.
-import ./book { Book }
+import ./book { Book, name_of }
 import ./bookkeeper { Bookkeeper }
 import ./cart { Cart, Coordinate, Direction, Flower }
 import ./game { Game }
@@ -36,6 +36,7 @@ pub data Hint { move: Move, swaps: List<Swap>, moves_to_go: Size }
 // What the last command did, or why it did nothing.
 pub type Notice =
   | quiet
+  | picked_up
   | stopped(List<Swap>)
   | departed(Size)
   | refused(mover: Size, Refusal)
@@ -176,7 +177,8 @@ spec fn has_responded(before: App, command: Command, after: App) -> Bool {
   is_searching = before.job is some(:find_hint(_, _))
   match command {
     :put_back => after == App { ..before, job: none }
-    :new_jam(_) => has_obeyed(before, command, after) and after.job is some(:make_jam(_, _))
+    :new_jam(_) =>
+      has_obeyed(before, command, after) and after.job is some(:make_jam(_, _) | :reopen(_))
     :hint => after == before
     else => if is_searching {
       has_obeyed(before, command, after) and after.job is none
@@ -194,12 +196,35 @@ spec fn has_finished_job(before: App, after: App) -> Bool {
     some(:find_hint(_, _)) =>
       now == before.game and (is_from_search(after.notice) or now.crossing.is_cleared())
     some(:make_jam(wanted, number)) =>
-      now.puzzle.rating() == wanted and now.puzzle.number == number and now.past.size == 0
+      now.puzzle.rating() == wanted and now.puzzle.number == number and has_just_opened(after)
+    some(:reopen(puzzle)) => now.puzzle == puzzle and has_just_opened(after)
   }
 }
 
-pub fn App.new(take puzzle: Puzzle, max_hint_positions: Size = hint_positions) -> App {
-  App { game: Game.new(puzzle), keeper: Bookkeeper.new(Book.new()), max_hint_positions }
+// Whether the game is the book's unfinished attempt at this jam, or else a fresh one.
+spec fn has_just_opened(state: App) -> Bool {
+  state.selected is none
+    and state.rolled_to is none
+    and state.job is none
+    and if state.keeper.book.entry_for(state.game.puzzle) is some(kept) and not kept.is_cleared {
+      state.game.moves == kept.latest.moves
+        and state.keeper.had_help == kept.had_help()
+        and state.notice is :picked_up
+    } else {
+      state.game.past.size == 0 and not state.keeper.had_help and state.notice is :quiet
+    }
+}
+
+pub fn App.new(
+  puzzle: Puzzle,
+  take book: Book = Book.new(),
+  max_hint_positions: Size = hint_positions,
+) -> App {
+  claim result.game.puzzle == puzzle and has_just_opened(result)
+
+  var state = App { game: Game.new(puzzle), keeper: Bookkeeper.new(book), max_hint_positions }
+  state.open(puzzle)
+  state
 }
 
 // The carts as the player sees them, including one that's still rolling.
@@ -289,9 +314,12 @@ pub fn App.finish_job(edit self, finished: Finished) {
   }
 }
 
-fn App.open(edit self, take puzzle: Puzzle) {
+fn App.open(edit self, puzzle: Puzzle) {
+  claim @game.puzzle == puzzle and has_just_opened(self)
+  claim identical(@keeper.book, old @keeper.book)
+
   @set_game(Game.new(puzzle))
-  @keeper.begin_attempt()
+  if @keeper.pick_up(puzzle) is some(unfinished) { (@game, @notice) = (unfinished, :picked_up) }
 }
 
 fn App.restart(edit self) {
@@ -309,18 +337,14 @@ fn App.set_game(edit self, take game: Game) {
 fn App.ask_for_jam(edit self, challenge: Challenge) {
   require @notice is :quiet
 
-  (latest, number) = match @job {
-    some(:make_jam(asked, asked_number)) => (asked, asked_number)
-    else => (@game.puzzle.rating(), @game.puzzle.number)
-  }
-
+  (latest, number) = @job?.jam_name() else name_of(@game.puzzle)
   wanted = match challenge {
     :easier => rating.easier(latest)
     :same => latest
     :harder => rating.harder(latest)
   }
 
-  @job = :make_jam(wanted, number +% 1)  // After the last number comes 0.
+  @job = jobs.for_jam((wanted, generator.next_number(number)), @keeper.book)
 }
 
 fn App.report_search(edit self, outcome: Outcome) {

@@ -26,6 +26,8 @@ pub fn Book.entry_for(self, puzzle: Puzzle) -> Frozen<Entry>? {
   if kept.puzzle == puzzle { kept } else { none }
 }
 
+pub fn Book.puzzle_named(self, name: JamName) -> Puzzle? { @entries.get(name)?.puzzle }
+
 // Adding something twice changes nothing, so a save that may have worked can be tried again.
 pub fn Book.add(edit self, take added: Frozen<Entry>) {
   claim loses_nothing(old self, self)

@@ -2,6 +2,7 @@
 import ./book { Book, loses_nothing }
 import ./entry { Entry }
 import ./game { Game }
+import ./generator { Puzzle }
 
 pub type Bookkeeper {
   pub readonly book: Book,
@@ -16,6 +17,27 @@ pub fn Bookkeeper.new(take book: Book) -> Bookkeeper { Bookkeeper { book } }
 
 pub fn Bookkeeper.begin_attempt(edit self) {
   (@had_help, @is_new_best, @begun_at) = (false, false, none)
+}
+
+// Continues this jam's latest attempt if that's unfinished. Otherwise it begins a new one, and
+// returns none.
+pub fn Bookkeeper.pick_up(edit self, puzzle: Puzzle) -> Game? {
+  claim identical(@book, old @book)
+  claim if @book.entry_for(puzzle) is some(kept) and not kept.is_cleared {
+    result is some(game)
+      and game.puzzle == puzzle
+      and game.moves == kept.latest.moves
+      and @had_help == kept.had_help()
+  } else {
+    result is none and not @had_help
+  }
+
+  @begin_attempt()
+  kept = try @book.entry_for(puzzle)
+  if kept.is_cleared { return none }
+
+  (@had_help, @begun_at) = (kept.had_help(), kept.latest.begun_at)
+  Game.replay(puzzle, kept.latest.moves) else panic("an entry only holds legal moves")
 }
 
 // Call this after each play.

@@ -19,6 +19,9 @@ pub data Puzzle { number: u32, start: Jam, shortest: Size }
 
 pub fn Puzzle.rating(self) -> Rating { rating.for_solution(@shortest) }
 
+// After the last number comes 0.
+pub fn next_number(number: u32) -> u32 { number +% 1 }
+
 table cart_count(wanted: Rating) -> Size {
   :gentle   => 5
   :busy     => 6

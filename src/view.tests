@@ -1,6 +1,7 @@
 // A Session runs the view with no terminal.
 import ./generator { Puzzle }
 import ./jam { Jam }
+import ./rating { Rating }
 import ./samples { cart_at, courier_jam }
 
 fn courier_app() -> App {
@@ -427,4 +428,50 @@ test "a search that was called off, or ran out, isn't help" {
   var state = App.new(courier_app().game.puzzle, max_hint_positions: 5)
   expect type_keys(edit state, "h").contains("ran out") and attempts(state) == []
   expect type_keys(edit state, solution).contains("You did it alone.")
+}
+
+// The same jam, as another run of the game would open it.
+fn reopened(state: App) -> App { App.new(state.game.puzzle, state.keeper.book) }
+
+test "an unfinished attempt comes back with its undo, and with nothing chosen or showing" {
+  var state = courier_app()
+  _ = type_keys(edit state, "1>> 2<< {each("", "1<", "h", "u", "uu", "r")}")
+
+  var later = reopened(state)
+  expect type_keys(edit later, "").contains("Picked up where you left off.")
+  expect later.game == state.game and later.keeper.had_help == state.keeper.had_help
+  expect later.selected is none and later.shown_carts() == later.game.crossing.carts
+  expect later.keeper.book == state.keeper.book
+}
+
+test "a cleared attempt gives a fresh one, which replaces it only once it's played" {
+  var state = courier_app()
+  _ = type_keys(edit state, "h.{solution}")
+
+  var later = reopened(state)
+  expect type_keys(edit later, "ru1>") == screen_after("1>") and attempts(later) == [(1, 6)]
+  expect not later.keeper.had_help
+  _ = type_keys(edit later, " ")
+  expect attempts(later) == [(1, 1)] and scores(later) == (none, 6)
+}
+
+test "n, + and - come back to a jam in the book, without making it again" {
+  (from, key) = each((Rating.gentle, "n"), (:gentle, "-"), (:busy, "-"), (:gentle, "+-"))
+
+  // Each key goes one number on from 0. Making that jam again wouldn't give the courier's carts.
+  var state = App.new(Puzzle { ..courier_app().game.puzzle, number: u32(key.size) })
+  _ = type_keys(edit state, "h.h")
+
+  var later = App.new(generator.generate(from, 0), state.keeper.book)
+  expect type_keys(edit later, key).contains("Picked up where you left off.")
+  expect later.game == state.game and later.keeper.had_help
+}
+
+test "a jam from the book is waited for as a new one is" {
+  var state = courier_app()
+  _ = type_keys(edit state, "1>> ")
+
+  var later = App.new(generator.generate(:gentle, 0), state.keeper.book)
+  expect type_keys(edit later, "n\x1b").contains("Jam 0")
+  expect type_keys(edit later, "nur").contains("Jam 1 · gentle · shortest 6 · moves 1")
 }

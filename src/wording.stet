@@ -41,7 +41,7 @@ pub fn status(state: App) -> Text {
   claim if result.starts_with("The search") { state.notice is :search_ran_out(_) }
 
   if state.job is some(:find_hint(_, _)) { return "Looking for a way out… Esc calls it off." }
-  if state.job is some(:make_jam(wanted, _)) {
+  if state.job?.jam_name() is some((wanted, _)) {
     return "Wedging carts into a {wanted} jam… Esc calls it off."
   }
 
@@ -61,6 +61,7 @@ fn news(state: App) -> Text {
   carts = state.game.crossing.carts
   match state.notice {
     :quiet => prompt(carts, state.selected)
+    :picked_up => "Picked up where you left off."
     :stopped([]) => "Stopped, with nobody to meet."
     :stopped(swaps) => "Swapped {trades(swaps)}."
     :departed(mover) => "Cart {mover + 1} rolls away with {bouquet(carts[mover].bunches)}."

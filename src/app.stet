@@ -2,6 +2,7 @@
 import ./book { Book, name_of }
 import ./bookkeeper { Bookkeeper }
 import ./cart { Cart, Coordinate, Direction, Flower }
+import ./entry { Entry }
 import ./game { Game }
 import ./generator { Puzzle }
 import ./geometry { are_apart }
@@ -24,6 +25,7 @@ pub type Command =
   | hint
   | new_jam(Challenge)
   | toggle_rules
+  | open_book
 
 pub type Challenge = easier | same | harder
 
@@ -32,6 +34,11 @@ pub data Swap { partner: Size, given: Flower, received: Flower }
 
 // The first move of a shortest plan, which `moves_to_go` includes.
 pub data Hint { move: Move, swaps: List<Swap>, moves_to_go: Size }
+
+// The open book. Its lines are fixed when it opens, so that another window can't shift the choice.
+pub data Reading { lines: List<Frozen<Entry>>, chosen: Size = 0 }
+
+pub type BookCommand = choose_line(Size) | open_chosen | close
 
 // What the last command did, or why it did nothing.
 pub type Notice =
@@ -56,6 +63,7 @@ pub type App {
   // What the player is waiting for. A command only asks for it, and never does the work.
   pub readonly job: Job? = none,
   pub readonly shows_rules: Bool = false,
+  pub readonly reading: Reading? = none,
   // How far the selected cart has rolled. The game only hears of it when the cart stops.
   rolled_to: Coordinate? = none,
   max_hint_positions: Size,
@@ -64,7 +72,7 @@ pub type App {
   claim if is_from_search(@notice) {
     reports_search(@notice, @game.crossing, @max_hint_positions) and @rolled_to is none
   }
-  claim if @job is not none { @notice is :quiet }
+  claim if @job is not none { @notice is :quiet and @reading is none }
   // Help is never shown in an attempt that counts as alone.
   claim if @notice is :hint(_) | :dead_end { @keeper.had_help }
   // A search is only awaited while it's for the current flowers and positions.
@@ -167,11 +175,14 @@ spec fn has_obeyed(before: App, command: Command, after: App) -> Bool {
       and now.past.size == 0
       and is_at_rest
     :new_jam(_) | :toggle_rules => has_not_moved
+    :open_book => after.reading is not none
+      and identical(after, App { ..before, job: none, reading: after.reading })
   }
 }
 
 // What each command does, whether or not the player is waiting for a job.
 spec fn has_responded(before: App, command: Command, after: App) -> Bool {
+  if before.reading is not none { return after == before }
   if before.job is none { return has_obeyed(before, command, after) }
 
   is_searching = before.job is some(:find_hint(_, _))
@@ -265,6 +276,7 @@ pub fn App.perform(edit self, command: Command) {
   claim if is_from_search(old @notice) { @job is not some(:find_hint(_, _)) }
   claim solver.solve never called
 
+  if @reading is not none { return }
   job = @job else return @obey(command)
   match command {
     :put_back => @job = none
@@ -279,7 +291,7 @@ pub fn App.perform(edit self, command: Command) {
 }
 
 fn App.obey(edit self, command: Command) {
-  require @job is none or command is :new_jam(_)
+  require @reading is none, @job is none or command is :new_jam(_)
   claim has_obeyed(old self, command, self)
 
   // A hint goes with any command that could move a cart, so it can't go stale.
@@ -299,6 +311,30 @@ fn App.obey(edit self, command: Command) {
     }
     :new_jam(challenge) => @ask_for_jam(challenge)
     :toggle_rules => (@shows_rules, @notice) = (not @shows_rules, last_notice)
+    :open_book =>
+      (@reading, @notice) = (Reading { lines: @keeper.book.most_recent_first() }, last_notice)
+  }
+}
+
+// Does nothing unless the book is open.
+pub fn App.browse(edit self, command: BookCommand) {
+  // Only opening a jam touches the game, and nothing here is play.
+  claim if command is :open_chosen
+      and old @reading is some(was)
+      and was.lines.get(was.chosen) is some(chosen) {
+    @game.puzzle == chosen.puzzle and has_just_opened(self) and @reading is none
+  } else {
+    identical(self, App { ..old self, reading: @reading })
+  }
+
+  claim if command is :close { @reading is none }
+  claim identical(@keeper.book, old @keeper.book)
+
+  edit reading = @reading else return
+  match command {
+    :choose_line(index) => reading.chosen = index
+    :open_chosen => if reading.lines.get(reading.chosen) is some(line) { @open(copy line.puzzle) }
+    :close => @reading = none
   }
 }
 
@@ -335,7 +371,7 @@ fn App.set_game(edit self, take game: Game) {
 }
 
 fn App.ask_for_jam(edit self, challenge: Challenge) {
-  require @notice is :quiet
+  require @notice is :quiet and @reading is none
 
   (latest, number) = @job?.jam_name() else name_of(@game.puzzle)
   wanted = match challenge {

@@ -1,8 +1,9 @@
 // What the screen shows, and what each key does.
 import extra/term_ui as ui
 import extra/tui { Style }
-import ./app { App, Command }
+import ./app { App, Command, Reading }
 import ./board
+import ./book_page
 import ./jobs { Finished }
 import ./orders
 import ./wording
@@ -27,6 +28,8 @@ const bindings: List<(tui.Key, Command)> = [
   (:char('r'), :restart),
   (:char('R'), :restart),
   (:char('?'), :toggle_rules),
+  (:char('b'), :open_book),
+  (:char('B'), :open_book),
   (:char('n'), :new_jam(:same)),
   (:char('N'), :new_jam(:same)),
   (:char('+'), :new_jam(:harder)),
@@ -53,6 +56,8 @@ pub fn show(edit state: App, finished: Finished?) {
 }
 
 fn page(edit state: App, finished: Finished?) {
+  if state.reading is some(reading) { return open_book(edit state, reading) }
+
   if finished is some(work) and state.job == work.job {
     // Keys that have already been typed are handled before this frame is painted, and they belong
     // to the wait. So the answer is drawn from a copy, and the game takes it at a timer, which
@@ -67,6 +72,19 @@ fn page(edit state: App, finished: Finished?) {
 
   handle_keys(edit state)
   if state.shows_rules { rules_dialog(edit state) }
+}
+
+fn open_book(edit state: App, reading: Reading) {
+  ui.column(height: :fixed(page_height), () => {
+    chosen = book_page.show(reading)
+    if chosen != reading.chosen { state.browse(:choose_line(chosen)) }
+    ui.label("Up/Down choose   Enter open   Esc or b close   q quit", style: Style { dim: true })
+  })
+
+  if ui.is_pressed(:enter) or ui.is_pressed(:char('j'), mods: :ctrl) { state.browse(:open_chosen) }
+  for key in [tui.Key.escape, :char('b'), :char('B')] {
+    if ui.is_pressed(key) { state.browse(:close) }
+  }
 }
 
 fn draw(state: App) {
@@ -85,9 +103,10 @@ fn draw(state: App) {
     "1-{state.game.crossing.carts.size}/Tab choose   Arrows roll   Space stop   Esc put back   u undo",
     style: Style { dim: true },
   )
-  ui.label("h hint   r restart   n new jam   + harder   - easier   ? rules   q quit", style: Style {
-    dim: true,
-  })
+  ui.label(
+    "h hint   r restart   n new jam   + harder   - easier   b book   ? rules   q quit",
+    style: Style { dim: true },
+  )
 }
 
 fn rules_dialog(edit state: App) {

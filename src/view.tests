@@ -1,8 +1,9 @@
 // A Session runs the view with no terminal.
+import ./book { Book }
 import ./generator { Puzzle }
 import ./jam { Jam }
 import ./rating { Rating }
-import ./samples { cart_at, courier_jam }
+import ./samples { cart_at, courier_entry, courier_jam, courier_puzzle, courier_solution }
 
 fn courier_app() -> App {
   App.new(Puzzle { number: 1, start: courier_jam(), shortest: 6 })
@@ -89,13 +90,13 @@ test "a key does the same, whichever way the terminal sends it" {
     ("\x7f", "\x08"),
     ("\r", "\n"),  // if it's typed before the game has taken over the terminal
   )
-  earlier = each("", "1", "1>>", "1>> ", "h", "h.")
+  earlier = each("", "1", "1>>", "1>> ", "h", "h.", "1>> b")
   expect screen_after("{earlier}{other}") == screen_after("{earlier}{usual}")
 }
 
 test "a capital letter does what the small one does" {
-  earlier = each("", "1>>", "1>> ", "h", "h.", "n", "n\x1b", "?")
-  letter = each("u", "h", "r", "n", "q")
+  earlier = each("", "1>>", "1>> ", "h", "h.", "n", "n\x1b", "?", "b")
+  letter = each("b", "u", "h", "r", "n", "q")
   expect screen_after("{earlier}{letter.upper_ascii()}") == screen_after("{earlier}{letter}")
 }
 
@@ -231,7 +232,25 @@ test "Esc calls off a search, though a rolling cart has been put back" {
 }
 
 test "any other command calls off a search, and does what it usually does" {
-  key = each("1", "9", "\t", "<", ">", "^", " ", "\r", "u", "\x7f", "r", "?", "n", "+", "-")
+  key = each(
+    "1",
+    "9",
+    "\t",
+    "<",
+    ">",
+    "^",
+    " ",
+    "\r",
+    "u",
+    "\x7f",
+    "r",
+    "?",
+    "n",
+    "+",
+    "-",
+    "b",
+    "bb",
+  )
 
   // The second 1 clears the message about the swap, as h does.
   expect screen_after("1>> 1h{key}") == screen_after("1>> 1{key}")
@@ -320,7 +339,7 @@ test "Esc calls off a new jam, and leaves even a rolling cart as it was" {
 }
 
 test "any other command does nothing while a jam is being made, or later" {
-  key = each("1", "\t", ">", " ", "\r", "u", "\x7f", "r", "?", "h", "hh1")
+  key = each("1", "\t", ">", " ", "\r", "u", "\x7f", "r", "?", "h", "hh1", "b")
   expect screen_after("1>> 2<n{key}") == screen_after("n")
 }
 
@@ -474,4 +493,90 @@ test "a jam from the book is waited for as a new one is" {
   var later = App.new(generator.generate(:gentle, 0), state.keeper.book)
   expect type_keys(edit later, "n\x1b").contains("Jam 0")
   expect type_keys(edit later, "nur").contains("Jam 1 · gentle · shortest 6 · moves 1")
+}
+
+fn squeezed(screen: Str) -> Text { screen.words().list().join(" ") }
+
+// A book of jams that are each at move 1. The highest number was played last.
+fn app_with_jams(count: u32) -> App {
+  var book = Book.new()
+  for number in 1..=count {
+    book.add(courier_entry([:slide(0, 1)], number, number: number))
+  }
+
+  App.new(courier_puzzle(0), book)
+}
+
+test "the list of keys has the book" {
+  expect screen_after("").contains("b book   ? rules   q quit")
+}
+
+test "the book has a line for each jam, and counts those that were cleared" {
+  var book = Book.new()
+  book.add(courier_entry(courier_solution(), 1, number: 1))
+  book.add(courier_entry(courier_solution(), 2, had_help: true, number: 2))
+  book.add(courier_entry(courier_solution(detours: 1), 3, number: 2))
+  book.add(courier_entry([], 4, number: 3))
+  book.add(courier_entry(courier_solution()[..2], 5, number: 1))
+
+  var state = App.new(courier_puzzle(9), book)
+  screen = type_keys(edit state, "b")
+  expect squeezed(screen).contains(
+    [
+      "2 jams cleared · 1 cleared alone in its shortest",
+      "▶ gentle 1 shortest 6 alone 6 with help - at move 2",
+      "gentle 3 shortest 6 alone - with help - at move 0",
+      "gentle 2 shortest 6 alone 8 with help 6",
+      "Up/Down choose",
+    ].join(" ")
+  )
+}
+
+test "the longest line fits" {
+  var book = Book.new()
+  for had_help in [false, true] {
+    book.add(courier_entry(courier_solution(detours: 500), 1, had_help, u32.max_value()))
+  }
+
+  book.add(courier_entry(courier_solution(detours: 500)[..1000], 2, number: u32.max_value()))
+  var state = App.new(courier_puzzle(), book)
+  expect type_keys(edit state, "b").contains("alone 1006  with help 1006  at move 1000")
+}
+
+test "Up and Down scroll the book and stop at its ends, and Enter opens the jam" {
+  (keys, number) = each(
+    ("", 30),
+    ("^^", 30),
+    ("^vv^", 29),
+    ("v".repeat(25), 5),
+    ("{"v".repeat(40)}^", 2),
+    ("vvbb", 30),
+  )
+  var state = app_with_jams(30)
+  expect type_keys(edit state, "b{keys}").contains("▶ gentle {number} ")
+
+  screen = type_keys(edit state, "\r")
+  expect screen.contains("Jam {number} · gentle · shortest 6 · moves 1")
+  expect screen.contains("Picked up where you left off.")
+  expect attempts(state) == attempts(app_with_jams(30))
+}
+
+test "closing the book leaves the game as it was, whatever other commands were typed in it" {
+  var state = courier_app()
+  screen = type_keys(edit state, each("1>", "1>> 2<", "h", solution))
+  playing = copy state
+  expect type_keys(edit state, "b1\t<> u\x7f\x08hrn+-?").contains("Book of jams")
+  expect type_keys(edit state, each("b", "\x1b")) == screen and state == playing
+}
+
+test "an empty book says so, and has nothing to open" {
+  expect screen_after("b").contains("The book is empty.")
+    and screen_after("bv^\r") == screen_after("b")
+}
+
+test "the game can be quit from the book" {
+  var state = app_with_jams(each(0, 3)), session = ui.Session.new((page_width, page_height))
+  session.send_keys("b{each("q", "\x03")}")
+  _ = render(edit session, edit state)
+  expect session.has_quit()
 }

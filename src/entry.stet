@@ -1,7 +1,9 @@
 // What the book holds about one jam: the latest attempt, and the two best scores.
+import ./cart { Cart }
 import ./game { Game }
 import ./generator { Puzzle }
-import ./jam { Move, is_solution }
+import ./jam { Jam, Move, is_solution }
+import ./solver
 
 // An attempt is known by when it was first played, even in another window that picks it up.
 pub data Attempt { begun_at: Moment, played_at: Moment, moves: List<Move> }
@@ -91,4 +93,51 @@ fn beats(score: Score, other: Score) -> Bool {
 
 fn better(score: Score, other: Score) -> Score {
   if beats(other, score) { other } else { score }
+}
+
+// An entry as it's saved, which nothing vouches for.
+pub data SavedEntry {
+  number: u32,
+  carts: List<Cart>,
+  shortest: Size,
+  latest: Attempt,
+  helped_attempts: Set<Moment>,
+  best_alone: Score,
+  best_with_help: Score,
+}
+
+pub fn Entry.to_saved(self) -> SavedEntry {
+  SavedEntry {
+    number: @puzzle.number,
+    carts: @puzzle.start.carts,
+    shortest: @puzzle.shortest,
+    latest: @latest,
+    helped_attempts: @helped_attempts,
+    best_alone: @best_alone,
+    best_with_help: @best_with_help,
+  }
+}
+
+// Plays all that was saved, and returns none if the rules forbid any of it.
+pub fn Entry.from_saved(saved: SavedEntry) -> Entry? {
+  claim if result is some(read) { identical(read.to_saved(), saved) }
+
+  var start = Jam.new()
+  for each in saved.carts {
+    if each.has_left or not start.add(each) { return none }
+  }
+
+  for score in [saved.best_alone, saved.best_with_help] {
+    if score is some(moves) and not solver.clears(start, moves) { return none }
+  }
+
+  reached = try start.after(saved.latest.moves)
+  Entry {
+    puzzle: Puzzle { number: saved.number, start, shortest: saved.shortest },
+    latest: saved.latest,
+    is_cleared: reached.is_cleared(),
+    helped_attempts: saved.helped_attempts,
+    best_alone: saved.best_alone,
+    best_with_help: saved.best_with_help,
+  }
 }

@@ -236,3 +236,14 @@ pub fn Jam.play(edit self, move: Move) -> List<Size> {
     }
   }
 }
+
+// The crossing after these moves, or none if the rules forbid one of them.
+pub fn Jam.after(self, moves: [Move]) -> Jam? {
+  var crossing = copy self
+  for move in moves {
+    if move.mover() >= crossing.carts.size { return none }
+    _ = crossing.play(move) catch _ { return none }
+  }
+
+  crossing
+}

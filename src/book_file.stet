@@ -1,0 +1,70 @@
+// The book on the disk, which other windows may be changing too.
+import io
+import settings
+import ./book { Book }
+import ./book_format
+
+// A window holds the lock for a few milliseconds, unless it has been suspended.
+const lock_wait = 1s
+
+pub type BookFile {
+  folder: Path?,                         // none if there's no home folder
+  pub readonly book: Book = Book.new(),  // as it was last read or saved
+  contents: List<u8>? = none,            // that book's bytes, so that they're only decoded once
+  pub readonly was_set_aside: Bool = false,
+}
+
+pub fn chosen_folder() -> Path? {
+  settings.path("CARTS_HOME") else settings.path("HOME/.local/share/flower-carts")
+}
+
+pub fn BookFile.new(take folder: Path?) -> BookFile { BookFile { folder } }
+
+fn BookFile.known_folder(self) -> Path { @folder else fail io.error("$HOME", :missing) }
+
+// Returns false if the book is damaged. That reads as an empty one, as a missing one does.
+// It needs no lock, since a save replaces the whole file at once.
+pub fn BookFile.read(edit self) -> Bool {
+  found: List<u8>? = io.read("{@known_folder()}/book") catch io.Error { reason: :missing, .. } {
+    none
+  }
+
+  if found == @contents { return true }
+
+  (@book, @contents) = (Book.new(), none)
+  contents = take found else return true
+  @book = book_format.decode(contents) else return false
+  @contents = contents
+  true
+}
+
+// Reads the book, sets it aside if it's damaged, and adds these plays to it.
+pub fn BookFile.update(edit self, plays: Book) {
+  // Only a book that has just been read whole, under the lock, is replaced.
+  claim before io.save(_, _) { last BookFile.read returned true and io.lock returned _ }
+  claim never uses files except [files.read, io.make_folders, io.lock, io.rename_new, io.save]
+
+  if @read() and plays.entries.is_empty() { return }
+
+  folder = @known_folder()
+  if @contents is none { io.make_folders(folder) }
+  _lock = io.lock("{folder}/", lock_wait)
+  while not @read() {
+    set_aside(folder)
+    @was_set_aside = true
+  }
+
+  if plays.entries.is_empty() { return }
+
+  var book = copy @book
+  book.add_all(plays)
+  contents = book_format.encode(book)
+  io.save("{folder}/book", contents)
+  (@book, @contents) = (book, contents)
+}
+
+fn set_aside(folder: Path) {
+  var number = 1
+  while io.exists("{folder}/book.damaged-{number}") { number += 1 }
+  io.rename_new("{folder}/book", "{folder}/book.damaged-{number}")
+}

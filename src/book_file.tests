@@ -1,0 +1,95 @@
+import sim
+import system { FakeDisk }
+import tasks
+import ./samples { courier_entry, courier_solution }
+
+with Fs, Disk, FileInfo, FileControl = FakeDisk.new()
+
+fn new_window() -> BookFile { BookFile.new("carts") }
+
+// A book with one play, which clears this jam.
+fn victory(number: u32, detours: Size = 0) -> Book {
+  var plays = Book.new()
+  plays.add(courier_entry(courier_solution(detours), number, number: number))
+  plays
+}
+
+// Each saved jam's number and best score.
+fn saved_scores() -> List<(u32, Size?)> {
+  var file = new_window()
+  expect file.read()
+  file.book.most_recent_first().map(each => (each.puzzle.number, each.best_alone?.size))
+}
+
+test "the folder is made only when there's something to save, and again if it's removed" {
+  var file = new_window()
+  file.update(Book.new())
+  expect not Fs.is_folder("carts")
+
+  file.update(victory(1))
+  expect saved_scores() == [(1, 6)] and not file.was_set_aside
+
+  io.remove_tree("carts")
+  file.update(victory(2))
+  expect saved_scores() == [(2, 6)]
+}
+
+fn try_to_save(edit file: BookFile, plays: Book) -> Bool {
+  file.update(plays) catch _ { return false }
+  true
+}
+
+test "windows that save at once lose none of each other's entries or scores" {
+  failed = simulate(() => tasks.map_index(3, window => {
+    var file = new_window()
+    [victory(9, detours: window), victory(u32(window))].filter(
+      plays => not try_to_save(edit file, plays)
+    )
+  }))
+
+  // Only the saves that said they had failed are made again.
+  var later = new_window()
+  for plays in failed.join([]) { later.update(plays) }
+  expect not later.was_set_aside
+  expect saved_scores() == [(9, 6), (2, 6), (1, 6), (0, 6)]
+}
+
+test "a power cut during a save leaves the old book or the new" {
+  var file = new_window()
+  file.update(victory(1))
+  Disk.power_loss_after = Disk.changes_tried + each(0..10)
+  file.update(victory(2)) catch _ {}
+  Disk.restart(each(0..10))
+  expect saved_scores() == [(1, 6)] or saved_scores() == [(2, 6), (1, 6)]
+}
+
+test "each damaged book is set aside under a name of its own" {
+  var file = new_window()
+  file.update(victory(1))
+  half = copy Fs.files["carts/book"][..40]
+  Fs.files["carts/book"] = half
+  file.update(Book.new())
+  expect file.was_set_aside and file.book == Book.new()
+
+  Fs.files["carts/book"] = []
+  file.update(victory(2))
+  expect saved_scores() == [(2, 6)]
+  expect Fs.files["carts/book.damaged-1"] == half and Fs.files["carts/book.damaged-2"] == []
+}
+
+test "a book that can't be read, or set aside, is left alone" {
+  Fs.files["carts/book"] = [1, 2, 3]
+  Fs.denied = [each("carts/book", "carts/book.damaged-1")]
+  var file = new_window()
+  expect file.update(victory(1)) fails io.Error { reason: :denied, .. }
+  expect Fs.files["carts/book"] == [1, 2, 3] and not file.was_set_aside
+}
+
+test "a save gives up if another window keeps the lock, but reading goes on" {
+  var first = new_window(), second = new_window()
+  first.update(victory(1))
+  _lock = io.lock("carts/")
+  second.update(Book.new())
+  expect second.book == first.book
+  expect second.update(victory(2)) fails io.Error { reason: :busy, .. }
+}

@@ -238,6 +238,10 @@ pub fn App.new(
   state
 }
 
+pub fn App.catch_up(edit self, take book: Book, now: Moment) { @keeper.catch_up(book, now) }
+
+pub fn App.hand_over_play(edit self) -> Book? { @keeper.hand_over() }
+
 // The carts as the player sees them, including one that's still rolling.
 pub fn App.shown_carts(self) -> List<Cart> {
   claim result.size == @game.crossing.carts.size

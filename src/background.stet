@@ -3,7 +3,8 @@ import cores
 import tasks
 import ./jobs { Finished, Job }
 
-pub const job_finished = tasks.Notify.new()
+// Woken when another task has something for the screen.
+pub const news = tasks.Notify.new()
 const job_changed = tasks.Notify.new()
 
 pub shared port Work = Desk { want, unfinished, finish, finished }
@@ -26,7 +27,7 @@ fn Desk.unfinished(self) -> Job? {
 fn Desk.finish(edit self, take finished: Finished) {
   if @wanted != finished.job { return }
   @done = finished
-  job_finished.wake_all()
+  news.wake_all()
 }
 
 pub fn Desk.finished(self) -> Finished? { @done }

@@ -26,7 +26,7 @@ test "only the job that's wanted is answered, however the player and the worker 
 
       last = sample_job(2) else panic("it's a search")
       Work.want(last)
-      expect job_finished.wait_until(() => Work.finished() is not none)
+      expect news.wait_until(() => Work.finished() is not none)
       expect Work.finished() == jobs.run(last)
     }, do_jobs)
   )

@@ -11,9 +11,18 @@ pub type Bookkeeper {
   pub readonly is_new_best: Bool = false,  // whether its last play set or lowered a score
   begun_at: Moment? = none,                // none until it's played
   now: Moment = Moment.epoch(),
+  unsaved: Book = Book.new(),
 }
 
 pub fn Bookkeeper.new(take book: Book) -> Bookkeeper { Bookkeeper { book } }
+
+// Call this before each command, with a book that has every play that was handed over.
+pub fn Bookkeeper.catch_up(edit self, take book: Book, now: Moment) { (@book, @now) = (book, now) }
+
+// Returns what has been played since the last call, for saving.
+pub fn Bookkeeper.hand_over(edit self) -> Book? {
+  if @unsaved.entries.is_empty() { none } else { replace(edit @unsaved, Book.new()) }
+}
 
 pub fn Bookkeeper.begin_attempt(edit self) {
   (@had_help, @is_new_best, @begun_at) = (false, false, none)
@@ -61,4 +70,5 @@ pub fn Bookkeeper.record(edit self, game: Game, shows_help: Bool = false) {
   }
 
   @book.add(played)
+  @unsaved.add(played)
 }

@@ -128,7 +128,7 @@ pub fn Entry.from_saved(saved: SavedEntry) -> Entry? {
   }
 
   for score in [saved.best_alone, saved.best_with_help] {
-    if score is some(moves) and not solver.clears(start, moves) { return none }
+    if score is some(moves) and not solver.clears(copy start, moves) { return none }
   }
 
   reached = try start.after(saved.latest.moves)

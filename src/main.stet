@@ -8,7 +8,9 @@ import tasks
 import terminal
 import extra/term_ui as ui
 import ./app { App }
+import ./autosave { Shelf, Store }
 import ./background { Desk, Work }
+import ./book_file { BookFile }
 import ./generator
 import ./rating { Rating }
 import ./view
@@ -27,26 +29,38 @@ const random_jam_count = 100_000
 // How long the program has to finish after a signal such as SIGTERM.
 const time_to_stop = 5s
 
-// After each pass of the view, the background is told what the player is now waiting for.
+// Each pass of the view starts from the latest book. After it, the background is told what the
+// player is now waiting for, and what has been played.
 fn run_view(edit app: App) -> ui.Ending {
   options = ui.Options {
     uses_mouse: false,
     uses_alt: false,
-    redraw_on: background.job_finished,
+    redraw_on: background.news,
     frame_interval: 0ms,
   }
 
+  autosave.look()
   ui.run(edit app, options, (edit draft, edit provider) => with ui.View = edit provider {
-    view.show(edit draft, Work.finished())
+    ui.intercept_keys(_ => {
+      autosave.look()
+      false
+    })
+
+    draft.catch_up(Store.current(), Clock.now())
+    view.show(edit draft, Work.finished(), Store.condition())
     Work.want(draft.job)
+    if draft.hand_over_play() is some(play) { autosave.save(play) }
   })
 }
 
 // Takes over the terminal, runs the view until it ends, and then puts the terminal back.
-fn run_on_screen(edit app: App) -> ui.Ending {
+fn run_on_screen(edit app: App, file: BookFile) -> ui.Ending {
   (ending, received) = terminal.full_screen(time_to_stop, screen => with ScreenIo = screen.io() {
-    with Work = Desk.new() {
-      tasks.cancel_when(() => run_view(edit app), background.do_jobs)
+    with Work = Desk.new(), Store = Shelf.new(file.book) {
+      tasks.cancel_when(
+        () => run_view(edit app),
+        () => { _ = tasks.all(background.do_jobs, () => autosave.keep(file)) },
+      )
     }
   })
 
@@ -55,11 +69,18 @@ fn run_on_screen(edit app: App) -> ui.Ending {
   ending
 }
 
-fn main() -> u8 {
+pub fn main() -> u8 {
   options = cli.read<Options>("carts") catch e { return cli.report(e) }
+
+  // Any trouble with the book is met again once there's a screen to say so on.
+  var file = BookFile.new(book_file.chosen_folder())
+  _ = file.read() catch _ {}
+
   number = options.jam else u32(Random.below(random_jam_count))
-  var app = App.new(generator.generate(options.rating, number))
-  ending = run_on_screen(edit app) catch e {
+  puzzle =
+    file.book.puzzle_named((options.rating, number)) else generator.generate(options.rating, number)
+  var app = App.new(puzzle, file.book)
+  ending = run_on_screen(edit app, file) catch e {
     return io.report(1, "carts: can't use the terminal: {e}")
   }
 

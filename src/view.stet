@@ -2,6 +2,7 @@
 import extra/term_ui as ui
 import extra/tui { Style }
 import ./app { App, Command, Reading }
+import ./autosave { Condition }
 import ./board
 import ./book_page
 import ./jobs { Finished }
@@ -38,7 +39,7 @@ const bindings: List<(tui.Key, Command)> = [
 ]
 
 // This runs again after every key or timer, so only a handler may change the state.
-pub fn show(edit state: App, finished: Finished?) {
+pub fn show(edit state: App, finished: Finished?, book: Condition) {
   ui.with_size((columns, rows) => {
     if columns < page_width or rows < page_height {
       ui.text(
@@ -47,7 +48,7 @@ pub fn show(edit state: App, finished: Finished?) {
     } else {
       ui.column(
         padding: ((columns - page_width) / 2, (rows - page_height) / 2),
-        () => page(edit state, finished),
+        () => page(edit state, finished, book),
       )
     }
   })
@@ -55,8 +56,8 @@ pub fn show(edit state: App, finished: Finished?) {
   if ui.is_pressed(:char('q')) or ui.is_pressed(:char('Q')) { ui.quit() }
 }
 
-fn page(edit state: App, finished: Finished?) {
-  if state.reading is some(reading) { return open_book(edit state, reading) }
+fn page(edit state: App, finished: Finished?, book: Condition) {
+  if state.reading is some(reading) { return open_book(edit state, reading, book) }
 
   if finished is some(work) and state.job == work.job {
     // Keys that have already been typed are handled before this frame is painted, and they belong
@@ -64,20 +65,21 @@ fn page(edit state: App, finished: Finished?) {
     // fires after the frame and before any later key. A delay of 0 would fire at once.
     var answered = copy state
     answered.finish_job(work)
-    draw(answered)
+    draw(answered, book)
     if ui.after("answer drawn", 1us) { state = answered }
   } else {
-    draw(state)
+    draw(state, book)
   }
 
   handle_keys(edit state)
   if state.shows_rules { rules_dialog(edit state) }
 }
 
-fn open_book(edit state: App, reading: Reading) {
+fn open_book(edit state: App, reading: Reading, book: Condition) {
   ui.column(height: :fixed(page_height), () => {
     chosen = book_page.show(reading)
     if chosen != reading.chosen { state.browse(:choose_line(chosen)) }
+    warning_line(book)
     ui.label("Up/Down choose   Enter open   Esc or b close   q quit", style: Style { dim: true })
   })
 
@@ -87,7 +89,7 @@ fn open_book(edit state: App, reading: Reading) {
   }
 }
 
-fn draw(state: App) {
+fn draw(state: App, book: Condition) {
   title_line(state)
   carts = state.shown_carts()
   ui.row(height: :fixed(board.height), gap: 1, () => {
@@ -98,15 +100,26 @@ fn draw(state: App) {
     ui.column(width: :fill, () => orders.show(carts, state.selected))
   })
 
-  ui.column(height: :fixed(3), () => ui.text(wording.status(state), style: Style { bold: true }))
-  ui.label(
-    "1-{state.game.crossing.carts.size}/Tab choose   Arrows roll   Space stop   Esc put back   u undo",
-    style: Style { dim: true },
-  )
-  ui.label(
-    "h hint   r restart   n new jam   + harder   - easier   b book   ? rules   q quit",
-    style: Style { dim: true },
-  )
+  // A warning takes the message's third row. The few messages that need it displace a row of keys.
+  ui.column(height: :fixed(5), () => {
+    ui.text(wording.status(state), style: Style { bold: true })
+    ui.spacer()
+    warning_line(book)
+    ui.label(
+      "1-{state.game.crossing.carts.size}/Tab choose   Arrows roll   Space stop   Esc put back   u undo",
+      style: Style { dim: true },
+    )
+    ui.label(
+      "h hint   r restart   n new jam   + harder   - easier   b book   ? rules   q quit",
+      style: Style { dim: true },
+    )
+  })
+}
+
+fn warning_line(book: Condition) {
+  if wording.warning(book) is some(warning) {
+    ui.label(warning, style: Style { color: :red, bold: true })
+  }
 }
 
 fn rules_dialog(edit state: App) {

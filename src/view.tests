@@ -9,9 +9,14 @@ fn courier_app() -> App {
   App.new(Puzzle { number: 1, start: courier_jam(), shortest: 6 })
 }
 
-fn render(edit session: ui.Session, edit state: App, finished: Finished? = none) -> Text {
+fn render(
+  edit session: ui.Session,
+  edit state: App,
+  finished: Finished? = none,
+  book: Condition = Condition {},
+) -> Text {
   session
-    .render((edit provider) => with ui.View = edit provider { show(edit state, finished) })
+    .render((edit provider) => with ui.View = edit provider { show(edit state, finished, book) })
     .text()
 }
 
@@ -579,4 +584,30 @@ test "the game can be quit from the book" {
   session.send_keys("b{each("q", "\x03")}")
   _ = render(edit session, edit state)
   expect session.has_quit()
+}
+
+test "trouble with the book is shown beside any message, and in the open book" {
+  (book, warning) = each(
+    (
+      Condition { saving: :failing },
+      "The book isn't being saved. You can play on, and it will keep trying.",
+    ),
+    (
+      Condition { saving: :behind },
+      "Saving is behind, so the last few moves aren't in the book yet.",
+    ),
+    (Condition { was_set_aside: true }, "was damaged and has been set aside. A new one begins."),
+    (
+      Condition { was_set_aside: true, saving: :behind },
+      "set aside. Saving the new one is behind.",
+    ),
+    (
+      Condition { was_set_aside: true, saving: :failing },
+      "set aside. The new one isn't being saved.",
+    ),
+  )
+  var state = courier_app(), session = ui.Session.new((page_width, page_height))
+  usual = type_keys(edit state, each("", "h", "1>> 2<< 1<<<", solution, "b", "1> b"))
+  screen = render(edit session, edit state, book: book)
+  expect screen.contains(warning) and usual.lines().all(line => screen.contains(line))
 }

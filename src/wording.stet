@@ -1,5 +1,6 @@
 // What the program says to the player.
 import ./app { App, Hint, Swap }
+import ./autosave { Condition }
 import ./bookkeeper { Bookkeeper }
 import ./cart { Cart, Flower }
 import ./game { Game }
@@ -55,6 +56,18 @@ pub fn status(state: App) -> Text {
   }
 
   if state.notice is :quiet { offer } else { "{news(state)}\n{offer}" }
+}
+
+pub fn warning(book: Condition) -> Text? {
+  damage = "The book was damaged and has been set aside."
+  match (book.was_set_aside, book.saving) {
+    (false, :keeping_up) => none
+    (false, :behind) => "Saving is behind, so the last few moves aren't in the book yet."
+    (false, :failing) => "The book isn't being saved. You can play on, and it will keep trying."
+    (true, :keeping_up) => "{damage} A new one begins."
+    (true, :behind) => "{damage} Saving the new one is behind."
+    (true, :failing) => "{damage} The new one isn't being saved."
+  }
 }
 
 fn news(state: App) -> Text {

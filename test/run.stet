@@ -2,6 +2,7 @@
 // It clears one of the largest jams by hints, which also shows that the searches are quick enough.
 // Then it runs a search to its real limit, and interrupts the longest waits.
 import exec
+import io
 import net
 import settings
 import tasks
@@ -51,8 +52,10 @@ fn run<E>(
   last_key: Str = "q",
   status: Int = 0,
 ) -> Duration {
+  io.remove_tree("carts")  // Each run starts with an empty book.
   program = settings.program("PROGRAM") else panic("PROGRAM isn't set")
   options = exec.Start {
+    settings: [exec.EnvVar { name: "CARTS_HOME", value: "carts" }],
     input: :terminal,
     output: :terminal,
     rows: 24,

@@ -53,8 +53,46 @@ test "a jam comes back with every undo, however the game ended" with scenarios {
     }
 
     expect first.wait_for_exit(5s) is not none
-    second = open_window("gentle 1", ["Jam 1 · gentle", "moves 3", picked_up, "3 ✓ delivered"])
+    second = open_window("", ["Jam 1 · gentle", "moves 3", picked_up, "3 ✓ delivered"])
     press(second, "u", ["moves 2", "3 wants ✿rose ❀lily"])
     press(second, "uu", ["moves 0", start])
+  })
+}
+
+// These clear gentle 1, in 8 moves and in 10.
+const short_way = "1v 3^ ^4^ 5>>>1vv2<<<4^^^"
+const long_way = "4^ v {short_way}"
+
+test "best scores are kept, and a cleared jam is followed by the next" with scenarios {
+  on_machine(() => {
+    window = open_window("gentle 1")
+    press(window, long_way, ["Every order delivered in 10 moves!", "You did it alone. A new best!"])
+    press(window, "r{short_way}", ["in 8 moves!", "You did it alone. A new best!"])
+    press(window, "r{long_way}", ["in 10 moves!", "You did it alone. Press"])
+    press(window, "b", [
+      "1 jam cleared · 1 cleared alone in its shortest",
+      "gentle 1 shortest 8 alone 8 with help - Up/Down",
+    ])
+    quit(window)
+
+    second = open_window("", ["Jam 2 · gentle", "moves 0", "Choose a cart"])
+    press(second, "2v ", ["moves 1"])
+    press(second, "b", ["▶ gentle 2"])
+    press(second, "v\r", ["Jam 1 · gentle", "moves 0"])
+    press(second, short_way, ["You did it alone. Press"])
+    quit(second)
+
+    // The jam that follows may be in the book too.
+    _ = open_window("", ["Jam 2 · gentle", "moves 1", picked_up])
+  })
+}
+
+test "a rating alone, or an empty book, gives a random jam" with scenarios {
+  on_machine(() => {
+    quit(open_window("", ["gentle", "moves 0"]))
+    window = open_window("gentle 4294967295")
+    press(window, "h", ["Hint:"])
+    quit(window)
+    expect not screen(open_window("gentle", ["moves 0"])).contains("Jam 4294967295")
   })
 }

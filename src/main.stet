@@ -10,6 +10,7 @@ import extra/term_ui as ui
 import ./app { App }
 import ./autosave { Shelf, Store }
 import ./background { Desk, Work }
+import ./book { Book, JamName, name_of }
 import ./book_file { BookFile }
 import ./generator
 import ./rating { Rating }
@@ -17,8 +18,8 @@ import ./view
 
 // A sliding block puzzle, in which carts trade flowers until each can leave with its order.
 data Options {
-  rating: Rating = :gentle,  // gentle (the default), busy, tangled or gridlock
-  jam: u32?,                 // the first jam's number, which is otherwise random
+  rating: Rating?,  // gentle, busy, tangled or gridlock; leave it out to go on from the last jam
+  jam: u32?,        // the first jam's number, which is otherwise random
 }
 
 Options is cli.Cli { rating as "RATING", jam as "NUMBER" }
@@ -69,6 +70,15 @@ fn run_on_screen(edit app: App, file: BookFile) -> ui.Ending {
   ending
 }
 
+fn first_jam(options: Options, book: Book) -> JamName {
+  if options.rating is none and book.played_last() is some(last) {
+    (rated, number) = name_of(last.puzzle)
+    return (rated, if last.is_cleared { generator.next_number(number) } else { number })
+  }
+
+  (options.rating else :gentle, options.jam else u32(Random.below(random_jam_count)))
+}
+
 pub fn main() -> u8 {
   options = cli.read<Options>("carts") catch e { return cli.report(e) }
 
@@ -76,10 +86,8 @@ pub fn main() -> u8 {
   var file = BookFile.new(book_file.chosen_folder())
   _ = file.read() catch _ {}
 
-  number = options.jam else u32(Random.below(random_jam_count))
-  puzzle =
-    file.book.puzzle_named((options.rating, number)) else generator.generate(options.rating, number)
-  var app = App.new(puzzle, file.book)
+  name = first_jam(options, file.book)
+  var app = App.new(file.book.puzzle_named(name) else generator.generate(name.0, name.1), file.book)
   ending = run_on_screen(edit app, file) catch e {
     return io.report(1, "carts: can't use the terminal: {e}")
   }

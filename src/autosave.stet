@@ -118,6 +118,11 @@ pub fn keep(take file: BookFile) {
   if Store.batch().count > 0 and as_cleanup(() => update(edit file)) is some(failure) {
     Log.line("carts: the book wasn't saved: {failure}")
   }
+
+  // The last save may have found the damage, too late for the screen.
+  if file.was_set_aside {
+    Log.line("carts: the book was damaged, and has been set aside")
+  }
 }
 
 // Returns the failure, if there is one.

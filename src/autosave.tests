@@ -1,6 +1,9 @@
 // These tests run copies of the whole program, in windows on a simulated machine.
 import extra/tui
-import server/scenarios { HostProcess, becomes_true, start_command, wait }
+import server/scenarios {
+  HostProcess, becomes_true, main_host, read_file_bytes, set_disk_fault, start_command, wait,
+  write_file,
+}
 import ./main
 
 fn on_machine(scene: fn()) {
@@ -94,5 +97,169 @@ test "a rating alone, or an empty book, gives a random jam" with scenarios {
     press(window, "h", ["Hint:"])
     quit(window)
     expect not screen(open_window("gentle", ["moves 0"])).contains("Jam 4294967295")
+  })
+}
+
+test "quitting doesn't wash help out, and a restart does" with scenarios {
+  on_machine(() => {
+    first = open_window("gentle 1")
+    press(first, "h", ["Hint:"])
+    quit(first)
+
+    window = open_window("gentle 1", ["moves 0", picked_up])
+    expect not screen(window).contains("Hint:")
+    press(window, short_way, ["You had help. A new best!"])
+    press(window, "b", ["1 jam cleared · 0 cleared alone in its shortest", "alone - with help 8"])
+    press(window, "bu4^^^", ["You had help. Press"])
+    press(window, "r{short_way}", ["You did it alone. A new best!"])
+    press(window, "b", ["alone 8 with help 8"])
+  })
+}
+
+test "the book lists only the jams that were played, and n comes back to one" with scenarios {
+  on_machine(() => {
+    window = open_window("gentle 1")
+    press(window, "1v n", ["Jam 2"])
+    press(window, "2v n", ["Jam 3"])
+    press(window, "b", [
+      "shortest ▶ gentle 2 shortest 8 alone - with help - at move 1 gentle 1 shortest 8 alone - with help - at move 1 Up/Down",
+    ])
+    press(window, "vv\r", ["Jam 1", "moves 1"])
+    press(window, "n", ["Jam 2", "moves 1", picked_up])
+  })
+}
+
+test "a cart is still rolling after the empty book is closed" with scenarios {
+  on_machine(() => {
+    window = open_window("gentle 1")
+    press(window, "4^b", ["The book is empty."])
+    press(window, "\rhrn\x1b", ["Jam 1", "moves 0", "Press Space to stop here"])
+    press(window, " ", ["moves 1"])
+  })
+}
+
+test "two windows keep each other's entries and scores" with scenarios {
+  on_machine(() => {
+    (first, second) = (open_window("gentle 1"), open_window("gentle 1"))
+    press(first, short_way, ["in 8 moves!", "A new best!"])
+    press(second, long_way, ["in 10 moves!", "You did it alone. Press"])
+    press(second, "n", ["Jam 2"])
+    press(second, "2v ", ["moves 1"])
+    quit(second)
+
+    lines = "▶ gentle 2 shortest 8 alone - with help - at move 1 gentle 1 shortest 8 alone 8 with"
+    press(first, "b", [lines])
+    quit(first)
+    press(open_window(""), "b", [lines])
+  })
+}
+
+test "help in one window counts in another that has picked up the same attempt" with scenarios {
+  on_machine(() => {
+    first = open_window("gentle 1")
+    press(first, "1v ", ["moves 1"])
+    wait(1s)
+
+    second = open_window("", [picked_up])
+    press(first, "h", ["Hint:"])
+    press(first, each("", "r"), [])
+    wait(1s)
+    press(second, "u{short_way}", ["You had help."])
+  })
+}
+
+test "a kill loses at most the last move that was shown, however fast they come" with scenarios {
+  on_machine(() => {
+    window = open_window("gentle 1")
+    set_disk_fault(:slow(10ms))
+    pairs = each(1, 2, 5)
+    press(window, "4^ v ".repeat(pairs) + "^ ", ["moves {2 * pairs + 1}"])
+    window.signal(:kill)
+
+    shown = screen(open_window(""))
+    expect shown.contains("moves {2 * pairs} ") or shown.contains("moves {2 * pairs + 1} ")
+  })
+}
+
+test "a damaged book is set aside, and the screen says so" with scenarios {
+  on_machine(() => {
+    var window = open_window("gentle 1")
+    press(window, "1v 3^ ^", ["moves 3"])
+    wait(1s)
+
+    saved = read_file_bytes("carts/book") else panic("nothing was saved")
+    half = saved[..saved.size / 2]
+    write_file("carts/book", half)
+    warning = "The book was damaged and has been set aside."
+    if each(true, false) {
+      quit(window)
+      window = open_window("gentle 1", ["moves 0", warning])
+    }
+
+    press(window, "r1v ", ["moves 1", warning])
+    quit(window)
+    expect read_file_bytes("carts/book.damaged-1") == half
+    expect not screen(open_window("", ["moves 1"])).contains("damaged")
+  })
+}
+
+const not_saved = "isn't being saved"
+
+test "play goes on if CARTS_HOME names a file, which is left alone" with scenarios {
+  on_machine(() => {
+    write_file("carts", "notes")
+    window = open_window("gentle 1")
+    press(window, "1v ", ["moves 1", not_saved])
+    press(window, "n", ["Jam 2", not_saved])
+    press(window, "b\r", ["Jam 1", "moves 1", not_saved])
+    quit(window)
+    expect read_file_bytes("carts") == "notes".bytes
+  })
+}
+
+test "a save that failed is made once it can be, and doesn't replace later play" with scenarios {
+  on_machine(() => {
+    (first, second) = (open_window("gentle 1"), open_window("gentle 1"))
+    set_disk_fault(:full)
+    press(first, short_way, ["A new best!", not_saved])
+    wait(100ms)
+    press(second, "1v ", ["moves 1", not_saved])
+
+    set_disk_fault(:ok)
+    wait(3s)
+    for window in [first, second] {
+      expect not screen(window).contains(not_saved)
+      window.signal(:kill)
+    }
+
+    press(open_window("", ["moves 1"]), "b", ["alone 8 with help - at move 1"])
+  })
+}
+
+test "keys don't wait for a window that keeps the lock" with scenarios {
+  on_machine(() => {
+    window = open_window("gentle 1")
+    press(window, "1v ", ["moves 1"])
+    wait(1s)
+
+    main_host().run_function(() => {
+      _lock = io.lock("carts/") catch _ { panic("it's still locked") }
+      window.type_text("3\x1b[A \x1b[Auuu")
+      wait(250ms)
+      expect screen(window).contains("moves 0") and screen(window).contains("Saving is behind")
+      press(window, "", [not_saved])
+    })
+
+    quit(window)
+    _ = open_window("", ["moves 0", picked_up])
+  })
+}
+
+test "the book is under the home folder, unless CARTS_HOME is set" with scenarios {
+  scenarios.run(main.main, autostart: false, settings: ["HOME=/home/ann"], () => {
+    window = open_window("gentle 1")
+    press(window, "1v ", ["moves 1"])
+    quit(window)
+    expect read_file_bytes("/home/ann/.local/share/flower-carts/book") is not none
   })
 }

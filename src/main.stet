@@ -42,8 +42,9 @@ fn run_view(edit app: App) -> ui.Ending {
 
   autosave.look()
   ui.run(edit app, options, (edit draft, edit provider) => with ui.View = edit provider {
-    ui.intercept_keys(_ => {
-      autosave.look()
+    // A look on the way out could set a damaged book aside, with no screen left to say so.
+    ui.intercept_keys(event => {
+      if event is not :key(:char('q' | 'Q'), _) | :key(:char('c'), :ctrl) { autosave.look() }
       false
     })
 

@@ -29,7 +29,7 @@ fn heading(lines: [Frozen<Entry>]) -> Text {
   cleared = lines.count(each => each.best_alone is not none or each.best_with_help is not none)
   perfect = lines.count(each => each.is_cleared_alone_in_shortest())
   whose = if cleared == 1 or perfect == 1 { "its" } else { "their" }
-  "{cleared.with_noun("jam", "jams")} cleared · {perfect} cleared alone in {whose} shortest"
+  "{cleared.with_noun("jam", "jams")} cleared · {perfect.with_commas()} cleared alone in {whose} shortest"
 }
 
 fn line(kept: Entry) -> Text {

@@ -255,6 +255,10 @@ test "keys don't wait for a window that keeps the lock" with scenarios {
   })
 }
 
+test "with no home folder either, it says from the start that nothing is saved" with scenarios {
+  scenarios.run(main.main, autostart: false, () => quit(open_window("gentle 1", [not_saved])))
+}
+
 test "the book is under the home folder, unless CARTS_HOME is set" with scenarios {
   scenarios.run(main.main, autostart: false, settings: ["HOME=/home/ann"], () => {
     window = open_window("gentle 1")

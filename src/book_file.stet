@@ -25,9 +25,8 @@ fn BookFile.known_folder(self) -> Path { @folder else fail io.error("$HOME", :mi
 // Returns false if the book is damaged. That reads as an empty one, as a missing one does.
 // It needs no lock, since a save replaces the whole file at once.
 pub fn BookFile.read(edit self) -> Bool {
-  found: List<u8>? = io.read("{@known_folder()}/book") catch io.Error { reason: :missing, .. } {
-    none
-  }
+  folder = @known_folder()
+  found: List<u8>? = io.read("{folder}/book") catch io.Error { reason: :missing, .. } { none }
 
   if found == @contents { return true }
 

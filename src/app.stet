@@ -1,5 +1,5 @@
 // What the player can do, and what the program has to tell them. It knows nothing of the screen.
-import ./book { Book, name_of }
+import ./book { Book, loses_nothing, name_of }
 import ./bookkeeper { Bookkeeper }
 import ./cart { Cart, Coordinate, Direction, Flower }
 import ./entry { Entry }
@@ -199,6 +199,19 @@ spec fn has_responded(before: App, command: Command, after: App) -> Bool {
   }
 }
 
+// Whatever changes the attempt is written in the book, which loses nothing. Only a restart washes
+// help out.
+spec fn has_kept_book(before: App, after: App, may_restart: Bool) -> Bool {
+  (was, now) = (before.keeper, after.keeper)
+  loses_nothing(was.book, now.book)
+    and (may_restart or now.had_help or not was.had_help)
+    and if after.game != before.game or now.had_help != was.had_help {
+      now.has_written(after.game)
+    } else {
+      may_restart or now.book == was.book
+    }
+}
+
 // A search gives an answer and costs no move, and a new jam is the one that was asked for.
 spec fn has_finished_job(before: App, after: App) -> Bool {
   now = after.game
@@ -269,6 +282,7 @@ pub fn App.coming_swaps(self) -> List<Swap>? { foresee(@game.crossing, try @pend
 
 pub fn App.perform(edit self, command: Command) {
   claim has_responded(old self, command, self)
+  claim has_kept_book(old self, self, may_restart: command is :restart)
 
   // No move is played that wasn't offered, and calling off a wait costs nothing.
   claim if command is :hint and old @notice is not :hint(_) { @game == old @game }
@@ -297,6 +311,7 @@ pub fn App.perform(edit self, command: Command) {
 fn App.obey(edit self, command: Command) {
   require @reading is none, @job is none or command is :new_jam(_)
   claim has_obeyed(old self, command, self)
+  claim has_kept_book(old self, self, may_restart: command is :restart)
 
   // A hint goes with any command that could move a cart, so it can't go stale.
   last_notice = replace(edit @notice, :quiet)
@@ -346,6 +361,17 @@ pub fn App.browse(edit self, command: BookCommand) {
 pub fn App.finish_job(edit self, finished: Finished) {
   claim if old @job == finished.job { has_finished_job(old self, self) } else { self == old self }
 
+  // Help is written in the book, and no other answer is.
+  claim if old @job == finished.job and @notice is :hint(_) | :dead_end {
+    @keeper.has_written(@game)
+  } else {
+    @keeper.book == old @keeper.book
+  }
+
+  claim if old @job is some(:find_hint(_, _)) and @notice is not :hint(_) | :dead_end {
+    @keeper == old @keeper
+  }
+
   if @job != finished.job { return }
   @job = none
   match finished.answer {
@@ -363,6 +389,8 @@ fn App.open(edit self, puzzle: Puzzle) {
 }
 
 fn App.restart(edit self) {
+  claim has_kept_book(old self, self, may_restart: true)
+
   changes_something = @game.moves_made() > 0 or @keeper.had_help
   @set_game(Game.new(@game.puzzle))
   @keeper.begin_attempt()
@@ -414,6 +442,7 @@ fn App.pending_slide(self) -> Move? { :slide(try @selected, try @rolled_to) }
 
 fn App.choose(edit self, index: Size) {
   require @job is none
+  claim has_kept_book(old self, self, may_restart: false)
 
   if index >= @game.crossing.carts.size {
     @notice = :no_such_cart(index)
@@ -427,6 +456,7 @@ fn App.choose(edit self, index: Size) {
 
 fn App.choose_next(edit self) {
   require @job is none
+  claim has_kept_book(old self, self, may_restart: false)
 
   count = @game.crossing.carts.size
   first = if @selected is some(current) { current + 1 } else { 0 }
@@ -439,6 +469,7 @@ fn App.choose_next(edit self) {
 fn App.roll(edit self, direction: Direction) {
   require @notice is :quiet and @job is none
   claim has_rolled(old self, direction, self)
+  claim has_kept_book(old self, self, may_restart: false)
 
   mover = @selected else return
   Cart { heading, depth, .. } = @game.crossing.carts[mover]
@@ -456,12 +487,14 @@ fn App.roll(edit self, direction: Direction) {
 
 fn App.stop(edit self) {
   require @job is none
+  claim has_kept_book(old self, self, may_restart: false)
 
   if @pending_slide() is some(move) { @play(move) }
 }
 
 fn App.play(edit self, move: Move) {
   require @job is none
+  claim has_kept_book(old self, self, may_restart: false)
   claim if is_legal(old @game.crossing.carts, move) {
     has_played(old @game, move, @game)
   } else {
@@ -486,6 +519,7 @@ fn App.play(edit self, move: Move) {
 // If a cart is rolling, this only puts it back.
 fn App.undo(edit self) {
   require @job is none
+  claim has_kept_book(old self, self, may_restart: false)
 
   if @rolled_to.take() is none {
     @notice = if @game.undo() { :undone } else { :nothing_to_undo }

@@ -13,10 +13,13 @@ pub fn name_of(puzzle: Puzzle) -> JamName { (puzzle.rating(), puzzle.number) }
 
 // Whether no jam has left the book, and no score has got worse.
 pub spec fn loses_nothing(before: Book, after: Book) -> Bool {
-  every name, was in before.entries {
-    after.entries.get(name) is some(now)
-      and (now.puzzle != was.puzzle or keeps_scores(now.value, was.value))
-  }
+  every name, _ in before.entries { keeps(after, before, name) }
+}
+
+spec fn keeps(book: Book, other: Book, name: JamName) -> Bool {
+  was = other.entries.get(name) else return true
+  book.entries.get(name) is some(now)
+    and (now.puzzle != was.puzzle or keeps_scores(now.value, was.value))
 }
 
 pub fn Book.new() -> Book { Book {} }
@@ -35,6 +38,19 @@ pub fn Book.add(edit self, take added: Frozen<Entry>) {
     and now.puzzle == old added.puzzle
     and keeps_scores(now.value, old added.value)
 
+  // The entry is this one, merged with any that was there, and no other jam's changes.
+  claim @entries.get(name_of(old added.puzzle)) is some(now)
+    and now.value
+      == if (old self).entry_for(old added.puzzle) is some(kept) {
+        kept.merged_with(old added.value)
+      } else {
+        old added.value
+      }
+
+  claim every name: JamName {
+    name == name_of(old added.puzzle) or identical(@entries.get(name), (old @entries).get(name))
+  }
+
   // If another version of the game made other carts for this name, its moves mean nothing here.
   name = name_of(added.puzzle)
   @entries[name] = if @entry_for(added.puzzle) is some(kept) {
@@ -45,7 +61,19 @@ pub fn Book.add(edit self, take added: Frozen<Entry>) {
 }
 
 pub fn Book.add_all(edit self, other: Book) {
-  for _, added in other.entries { @add(added) }
+  claim loses_nothing(old self, self) and loses_nothing(other, self)
+
+  for _, added in other.entries {
+    invariant every name: JamName {
+      if _rest.has(name) or not other.entries.has(name) {
+        identical(@entries.get(name), (old @entries).get(name))
+      } else {
+        keeps(self, old self, name) and keeps(self, other, name)
+      }
+    }
+
+    @add(added)
+  }
 }
 
 pub fn Book.played_last(self) -> Frozen<Entry>? {
@@ -58,6 +86,8 @@ pub fn Book.most_recent_first(self) -> List<Frozen<Entry>> {
 
 // The time to give a play. It's after every other, even if the clock has been put back.
 pub fn Book.time_for_play(self, now: Moment) -> Moment {
+  claim every _, kept in @entries { kept.latest.played_at <= result }
+
   last = @played_last() else return now
   max(now, last.latest.played_at + 1us)
 }

@@ -1,6 +1,6 @@
 // Writes the attempt that's being played into this window's copy of the book.
 import ./book { Book, loses_nothing }
-import ./entry { Entry }
+import ./entry { Entry, is_no_worse }
 import ./game { Game }
 import ./generator { Puzzle }
 
@@ -49,10 +49,32 @@ pub fn Bookkeeper.pick_up(edit self, puzzle: Puzzle) -> Game? {
   Game.replay(puzzle, kept.latest.moves) else panic("an entry only holds legal moves")
 }
 
+// Whether the book's latest attempt at this jam is this game, with or without help as it stands.
+pub spec fn Bookkeeper.has_written(self, game: Game) -> Bool {
+  @book.entry_for(game.puzzle) is some(kept)
+    and kept.latest.moves == game.moves
+    and kept.is_cleared == game.crossing.is_cleared()
+    and kept.had_help() == @had_help
+}
+
 // Call this after each play.
 pub fn Bookkeeper.record(edit self, game: Game, shows_help: Bool = false) {
   claim if old @had_help or shows_help { @had_help }
-  claim loses_nothing(old @book, @book)
+  claim loses_nothing(old @book, @book) and @has_written(game)
+
+  // A score only ever changes to this game, once it's finished, and to "alone" only without help.
+  spec was = (old @book).entry_for(game.puzzle)
+  spec is_won = game.crossing.is_cleared()
+  claim @book.entry_for(game.puzzle) is some(now)
+    and (now.best_alone == (was?.best_alone)
+      or (is_won and not @had_help and now.best_alone == game.moves))
+    and (now.best_with_help == (was?.best_with_help)
+      or (is_won and @had_help and now.best_with_help == game.moves))
+    and @is_new_best
+      == (now.best_alone != was?.best_alone or now.best_with_help != was?.best_with_help)
+    and if is_won {
+      is_no_worse(if @had_help { now.best_with_help } else { now.best_alone }, game.moves)
+    }
 
   kept = @book.entry_for(game.puzzle)
   played_at = @book.time_for_play(@now)

@@ -1,6 +1,6 @@
 // What the book holds about one jam: the latest attempt, and the two best scores.
 import ./cart { Cart }
-import ./game { Game }
+import ./game { Game, a_cleared_game_is_a_solution }
 import ./generator { Puzzle }
 import ./jam { Jam, Move, is_solution }
 import ./solver
@@ -41,6 +41,7 @@ pub fn Entry.new(game: Game, begun_at: Moment, played_at: Moment, had_help: Bool
   claim result.best_alone == if result.is_cleared and not had_help { game.moves } else { none }
   claim result.best_with_help == if result.is_cleared and had_help { game.moves } else { none }
 
+  proof a_cleared_game_is_a_solution(game)
   is_cleared = game.crossing.is_cleared()
   var helped_attempts = Set<Moment>()
   if had_help { helped_attempts.add(begun_at) }

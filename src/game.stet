@@ -1,6 +1,6 @@
 // One attempt at a puzzle, with the history that undo needs.
 import ./generator { Puzzle }
-import ./jam { Jam, Move, is_legal, is_same_jam, leads_to, was_made }
+import ./jam { Jam, Move, is_legal, is_same_jam, is_solution, leads_to, was_made }
 
 pub type Game {
   pub readonly puzzle: Puzzle,
@@ -21,6 +21,61 @@ pub type Game {
     }
   claim every turn in 1..@past.size { leads_to(@past[turn - 1], @moves[turn - 1], @past[turn]) }
   claim every method { @puzzle == old @puzzle }
+
+// The crossing after this many of the game's moves.
+spec fn crossing_at(game: Game, turn: Size) -> Jam {
+  if turn < game.past.size { game.past[turn] } else { game.crossing }
+}
+
+pub proof fn a_cleared_game_is_a_solution(game: Game) {
+  claim if game.crossing.is_cleared() { is_solution(game.puzzle.start, game.moves) }
+
+  if game.crossing.is_cleared() { the_rest_is_a_solution(game, 0) }
+}
+
+proof fn the_rest_is_a_solution(game: Game, turn: Size) {
+  require game.crossing.is_cleared(), turn <= game.moves.size
+  decreases game.moves.size - turn
+  claim is_solution(crossing_at(game, turn), game.moves[turn..])
+
+  if turn < game.moves.size {
+    the_rest_is_a_solution(game, turn + 1)
+    prove leads_to(crossing_at(game, turn), game.moves[turn], crossing_at(game, turn + 1))
+    prove game.moves[turn..][1..] == game.moves[turn + 1..]
+  }
+}
+
+// So a game that's replayed from its moves comes back exactly, with every undo.
+pub proof fn the_moves_decide_the_game(a: Game, b: Game) {
+  require a.puzzle == b.puzzle, a.moves == b.moves
+  claim a == b
+
+  prove every turn in 0..=a.moves.size { crossing_at(a, turn) == crossing_at(b, turn) } by {
+    same_crossing_at(a, b, turn)
+  }
+
+  prove every turn in 0..a.past.size { a.past[turn] == b.past[turn] } by {
+    same_crossing_at(a, b, turn)
+  }
+
+  same_crossing_at(a, b, a.moves.size)
+}
+
+proof fn same_crossing_at(a: Game, b: Game, turn: Size) {
+  require a.puzzle == b.puzzle, a.moves == b.moves, turn <= a.moves.size
+  decreases turn
+  claim crossing_at(a, turn) == crossing_at(b, turn)
+
+  if turn > 0 {
+    same_crossing_at(a, b, turn - 1)
+    jam.a_move_has_one_result(
+      crossing_at(a, turn - 1),
+      a.moves[turn - 1],
+      crossing_at(a, turn),
+      crossing_at(b, turn),
+    )
+  }
+}
 
 pub fn Game.new(take puzzle: Puzzle) -> Game {
   claim result.puzzle == old puzzle and result.past.size == 0

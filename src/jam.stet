@@ -105,6 +105,35 @@ pub proof fn no_meeting_is_missed(
     or (b == move.mover() and partners.count_of(a) == 1)
 }
 
+pub proof fn a_move_has_one_result(before: Jam, move: Move, a: Jam, b: Jam) {
+  require leads_to(before, move, a), leads_to(before, move, b)
+  claim a == b
+
+  prove every met_a: List<Size> {
+    every met_b: List<Size> {
+      if was_made(move, before.carts, a.carts, met_a)
+          and was_made(move, before.carts, b.carts, met_b) {
+        a == b
+      }
+    }
+  } by {
+    if was_made(move, before.carts, a.carts, met_a)
+        and was_made(move, before.carts, b.carts, met_b) {
+      same_swaps(before, move, a, met_a, b, met_b)
+    }
+  }
+}
+
+proof fn same_swaps(before: Jam, move: Move, a: Jam, met_a: [Size], b: Jam, met_b: [Size]) {
+  require was_made(move, before.carts, a.carts, met_a), was_made(move, before.carts, b.carts, met_b)
+  claim a == b
+
+  prove every index: Size { met_a.has(index) == met_b.has(index) }
+
+  trading.rising_lists_agree(met_a, met_b)
+  prove every index in 0..a.carts.size { a.carts[index].bunches == b.carts[index].bunches }
+}
+
 pub fn Move.mover(self) -> Size {
   match self {
     :slide(mover, _) | :leave(mover) => mover

@@ -38,11 +38,7 @@ proof fn the_rest_is_a_solution(game: Game, turn: Size) {
   decreases game.moves.size - turn
   claim is_solution(crossing_at(game, turn), game.moves[turn..])
 
-  if turn < game.moves.size {
-    the_rest_is_a_solution(game, turn + 1)
-    prove leads_to(crossing_at(game, turn), game.moves[turn], crossing_at(game, turn + 1))
-    prove game.moves[turn..][1..] == game.moves[turn + 1..]
-  }
+  if turn < game.moves.size { the_rest_is_a_solution(game, turn + 1) }
 }
 
 // So a game that's replayed from its moves comes back exactly, with every undo.
@@ -51,10 +47,6 @@ pub proof fn the_moves_decide_the_game(a: Game, b: Game) {
   claim a == b
 
   prove every turn in 0..=a.moves.size { crossing_at(a, turn) == crossing_at(b, turn) } by {
-    same_crossing_at(a, b, turn)
-  }
-
-  prove every turn in 0..a.past.size { a.past[turn] == b.past[turn] } by {
     same_crossing_at(a, b, turn)
   }
 

@@ -128,10 +128,7 @@ proof fn same_swaps(before: Jam, move: Move, a: Jam, met_a: [Size], b: Jam, met_
   require was_made(move, before.carts, a.carts, met_a), was_made(move, before.carts, b.carts, met_b)
   claim a == b
 
-  prove every index: Size { met_a.has(index) == met_b.has(index) }
-
   trading.rising_lists_agree(met_a, met_b)
-  prove every index in 0..a.carts.size { a.carts[index].bunches == b.carts[index].bunches }
 }
 
 pub fn Move.mover(self) -> Size {

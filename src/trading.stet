@@ -34,14 +34,7 @@ pub proof fn rising_lists_agree(a: [Size], b: [Size]) {
   decreases a.size
   claim a == b
 
-  if a.size > 0 { prove b.has(a[0]) }
-  if b.size > 0 { prove a.has(b[0]) }
-  if a.size > 0 and b.size > 0 {
-    prove a[0] == b[0]
-    prove every index: Size { a[1..].has(index) == (a.has(index) and index != a[0]) }
-    prove every index: Size { b[1..].has(index) == (b.has(index) and index != b[0]) }
-    rising_lists_agree(a[1..], b[1..])
-  }
+  if a.size > 0 and b.size > 0 { rising_lists_agree(a[1..], b[1..]) }
 }
 
 // Lists the carts whose hatches touch this one's, lowest first.

@@ -100,19 +100,19 @@ fn draw(state: App, book: Condition) {
     ui.column(width: :fill, () => orders.show(carts, state.selected))
   })
 
-  // A warning takes the message's third row. The few messages that need it displace a row of keys.
+  footer(wording.status(state), carts.size, book)
+}
+
+// Few messages need three rows. If one does and there's a warning too, the list of keys gives way.
+fn footer(message: Str, cart_count: Size, book: Condition) {
   ui.column(height: :fixed(5), () => {
-    ui.text(wording.status(state), style: Style { bold: true })
-    ui.spacer()
+    ui.text(message, style: Style { bold: true })
     warning_line(book)
-    ui.label(
-      "1-{state.game.crossing.carts.size}/Tab choose   Arrows roll   Space stop   Esc put back   u undo",
-      style: Style { dim: true },
-    )
-    ui.label(
-      "h hint   r restart   n new jam   + harder   - easier   b book   ? rules   q quit",
-      style: Style { dim: true },
-    )
+    ui.column(height: :fill, style: Style { dim: true }, () => {
+      ui.spacer()
+      ui.label("1-{cart_count}/Tab choose   Arrows roll   Space stop   Esc put back   u undo")
+      ui.label("h hint   r restart   n new jam   + harder   - easier   b book   ? rules   q quit")
+    })
   })
 }
 

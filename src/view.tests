@@ -611,3 +611,13 @@ test "trouble with the book is shown beside any message, and in the open book" {
   screen = render(edit session, edit state, book: book)
   expect screen.contains(warning) and usual.lines().all(line => screen.contains(line))
 }
+
+test "a warning doesn't hide any of a message that takes three rows" {
+  var session = ui.Session.new((page_width, page_height))
+  screen = session
+    .render((edit provider) => with ui.View = edit provider {
+      footer("one\ntwo\nthree", 5, Condition { saving: :failing })
+    })
+    .text()
+  expect screen.starts_with("one\ntwo\nthree\nThe book isn't being saved.")
+}

@@ -267,3 +267,23 @@ test "the book is under the home folder, unless CARTS_HOME is set" with scenario
     expect read_file_bytes("/home/ann/.local/share/flower-carts/book") is not none
   })
 }
+
+test "no kill, power cut or disk fault during play costs what was saved before" with scenarios {
+  set_time_limit(120s)
+  on_machine(() => {
+    first = open_window("gentle 1")
+    press(first, short_way, ["A new best!"])
+    quit(first)
+
+    window = open_window("gentle 1")
+    simulate(() => {
+      window.type_text("1\x1b[B ")
+      wait(1s)
+      window.signal(:kill)
+    })
+
+    later = open_window("gentle 1")
+    press(later, "b", ["gentle 1 shortest 8 alone 8 with help -"])
+    expect not screen(later).contains("damaged")
+  })
+}

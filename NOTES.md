@@ -47,4 +47,4 @@
 - The open book lists the jams as they were when b was pressed, most recently played first. Up and Down stop at the ends, and Page Up, Page Down, Home and End move the choice too. Enter opens the chosen jam as the book has it then, even if it's the one being played. Esc or b leaves the game as it was, q and Ctrl-C quit, and no other command does anything, even Space.
 - If two windows play one jam, the attempt that was played last is kept, with the best scores of both. A window sees what the other has saved at its next key, but the game on its screen doesn't change.
 - A damaged book is renamed to book.damaged-1, or the next number that's free, and the screen says so until the game is quit, when that's printed too. The new book has only what hadn't been saved yet. A book that can't be read at all, or can't be renamed, is left alone, and counts as saving having failed.
-- If saving fails, the screen says so, and it's tried again at each play, every second and on quitting. Meanwhile the window remembers what was played. If the last try fails, the reason is printed, and the exit status is the usual one.
+- If saving fails, the screen says so, and it's tried again at each play, every second and on quitting. Meanwhile the window remembers what was played. That try waits up to a second if another window keeps the book locked. If it fails, the reason is printed, and the exit status is the usual one.

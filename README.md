@@ -3,7 +3,8 @@
 A sliding block puzzle for the terminal. Carts trade flowers whenever they stop hatch to hatch, and each has to leave by its gate with exactly its order.
 
     stet build
-    tmp/main                # a gentle jam
+    tmp/main                # the jam you played last, or at first a gentle one
+    tmp/main busy           # a random busy jam
     tmp/main gridlock 9     # a rating and a number always give the same jam
 
 It needs a UTF-8 terminal of at least 80 columns and 23 rows, and can be played without color.
@@ -26,6 +27,7 @@ This is cart 8. It points at its gate, and the striped square is its hatch. When
 | h | Show a hint. Once it's shown, press h again to play that move |
 | r | Restart this jam |
 | n, +, - | Make a new jam: of the same rating, harder or easier |
+| b | Open the book of jams. Up and Down choose, Enter opens a jam, and Esc or b closes the book |
 | ? | Show the rules |
 | q | Quit |
 
@@ -34,6 +36,12 @@ Capital letters work too.
 A hint or a new jam can take a few seconds. Meanwhile Esc calls it off, and q or Ctrl-C quits. During a search h does nothing, and any other command calls the search off and then acts as usual. During the wait for a new jam, n, + and - skip on to a further one, and the other commands do nothing.
 
 A jam is rated by its shortest solution: *gentle* up to 9 moves, *busy* up to 13, *tangled* up to 17, and *gridlock* beyond that.
+
+## The book
+
+Every jam that you play goes in the book, with your latest attempt and two best scores: the fewest moves alone, and the fewest with help. An attempt has had help once it has been shown a hint or "no way", and only a restart washes that out. However you come back to an unfinished jam, it's as you left it, with every undo.
+
+The book is the file `book` in the folder that CARTS_HOME names, or else in `~/.local/share/flower-carts`. Each move is saved at once, and two windows can share it. A damaged book is renamed to `book.damaged-1`, or the next free number, and a new one begins. The screen says so, as it does while saving isn't working.
 
 ## What's proved
 
@@ -50,7 +58,7 @@ For whatever the player does (src/app.stet, src/jobs.stet and `status` in src/wo
 - A game gets from its start to the present crossing only by legal moves, and a rolling cart never overlaps another.
 - A hint on the screen is the first move of a plan that clears the jam from the current flowers and positions. Its swaps are the ones that the move makes, and its count is that plan's length. Asking again plays that move.
 - "There's no way" and "The search ran out" are shown only while that's the search's answer for the current crossing.
-- When there's no wait, rolling takes the chosen cart one square, or out, whenever the rules allow it. Stopping, putting back, undoing, restarting and choosing a cart by its number do what they say, and no command makes a move other than the one that's rolled or hinted.
+- When there's no wait and the book is closed, rolling takes the chosen cart one square, or out, whenever the rules allow it. Stopping, putting back, undoing, restarting and choosing a cart by its number do what they say, and no command makes a move other than the one that's rolled or hinted.
 - Asking for a hint puts a rolling cart back. During the search h changes nothing, and any other command calls it off and then does the same as usual.
 - Asking for a new jam moves nothing. During that wait, only Esc and asking for a further jam change anything.
 - Esc calls off either wait, and leaves the carts, flowers, chosen cart, moves and undo as they were, with any cart that's still rolling.
@@ -60,6 +68,15 @@ For whatever the player does (src/app.stet, src/jobs.stet and `status` in src/wo
 
 These proofs start at the command that a key stands for, and end at the carts and the message that are handed to the screen.
 
+For the book that a window holds (src/entry.stet, src/book.stet, src/bookkeeper.stet and src/app.stet):
+- A best score is a list of legal moves that clears its jam, even in a book that was read from the disk. Play only changes a score to the game that has just been finished, and only changes "alone" if that attempt hasn't had help.
+- An attempt has had help whenever a hint or "no way" is its message, and no command but a restart changes that back. No other answer to a search counts as help, or changes the book.
+- Each move, undo or restart that changes the game, and each hint or "no way", makes that attempt the jam's latest in the book.
+- Adding plays to a book removes no jam, and makes no score worse. Of two attempts it keeps the one with the later time. The exception is an entry that has other carts under the same rating and number, which this version never makes: that's replaced.
+- Opening a jam gives the moves and the help of the book's unfinished attempt, with no cart chosen or rolling and no hint, or else a fresh attempt. The same moves always give the same carts, flowers and undo (src/game.stet).
+- While the book is open, no command of the game changes anything. Opening and closing it leaves the game as it was, apart from calling off a search.
+- The file is only replaced after the lock has been taken and its last reading found no damage (src/book_file.stet).
+
 For every new jam (src/generator.stet):
 - It can be cleared in the number of moves that it gives as its shortest, and that number fits its rating.
 - It has 5, 6, 7 or 8 carts, by its rating, in at least two lengths. No hatches touch, and most carts lack their order.
@@ -67,6 +84,8 @@ For every new jam (src/generator.stet):
 ## What's checked at run time
 
 The search itself isn't proved. Every plan that it finds, for a hint or a new jam, is played to its end by the proved rules before it's used, and the program panics if that fails. What's said above about clearing a jam rests on that check.
+
+Each time that the book is read, its checksum is tested, and all of its attempts and scores are played by the proved rules. A jam's carts and its shortest aren't worked out again, so only the checksum vouches for those.
 
 ## What's only tested
 
@@ -76,5 +95,8 @@ The search itself isn't proved. Every plan that it finds, for a hint or a new ja
 - That making a jam finishes. It tries random jams until one fits, which for a gridlock can take a few seconds.
 - That a hint or a new jam is drawn before any key can act on it (src/view.tests).
 - That the work goes on in the background (src/background.stet), that keys act within a quarter of a second meanwhile, and that work which is called off stops using the processor. test/run.stet tries those in the built program, with quitting, resizing and Ctrl-L. Ctrl-Z during a wait has only been tried by hand.
-- Which key gives which command, which cart Tab chooses, and which rating and number n, + and - ask for.
-- The wording of a hint, the other messages, such as the swaps that a stop announces, and all the drawing.
+- That what's in a window's book reaches the disk and reads back the same, and that a kill loses at most the last move, or a hint that was shown in the few milliseconds before it. So are sharing the book between windows, setting a damaged one aside, and carrying on when saving fails. src/autosave.tests runs the whole program on a simulated machine, with kills, power cuts and a failing disk.
+- That a restart washes help out, and that one which changes nothing isn't written in the book.
+- That a jam in the book opens within a second, and that keys act within a quarter of a second with 2,000 jams (test/quick_book.stet).
+- Which key gives which command, which cart Tab chooses, which rating and number n, + and - ask for, and which jam the game starts with.
+- The wording of a hint, the other messages, such as the swaps that a stop announces and the praise for a victory, the book's order and counts, and all the drawing.

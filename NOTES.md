@@ -1,8 +1,8 @@
 # Notes
 
 ## Open questions about the spec
-- **If two windows pick up the same attempt, and one is shown help, has the other had help?** Yes, since otherwise a second window would wash help out. Two windows that each began the jam afresh have separate attempts.
-- **Which gives way on a slow disk: quick keys, or losing at most one move?** Each a little. A move waits only if the one before it isn't saved yet, and for at most 200 ms. After that play goes on, and the screen says that saving is behind until it has caught up.
+- **Does help that's shown after a restart count once the restart is taken back?** Yes, even if r was pressed again in between, since otherwise r, h and u would be a free hint. If the jam had been cleared, its victory then says "You had help.", but no score changes.
+- **Can a restart still be taken back after leaving the jam, or quitting?** Yes, since it lasts "until my next move in that jam", and a jam comes back with every undo. The screen then says "Picked up where you left off.", and doesn't mention it.
 
 ## Rules that must always hold
 1. Carts never overlap, and never pass through each other.
@@ -20,6 +20,8 @@
 13. "Alone" means that I was shown no help in that attempt.
 14. Neither of two windows loses the other's entries or scores.
 15. A book that's damaged, or holds play that the rules forbid, is never played from or overwritten.
+16. Taking back a restart gives exactly the carts, flowers and moves that I had before it.
+17. A restart in one jam is never taken back in another.
 
 ## Other rules
 - A received bunch goes to the back of the cart, and the next bunch moves up to the front.
@@ -33,18 +35,23 @@
 - During a search, h does nothing, and a key with no command leaves the search going. Any other command calls it off, and then does what it usually does.
 - During the wait for a new jam, n, + and - skip on to a further one. Esc leaves the old jam as it was, with any rolling cart, and the next n, + or - counts from that jam. The message that was there before, even a hint, doesn't come back. Every other command does nothing, then or later.
 - Work that was called off never shows its result, and stops using the processor. The next h searches afresh.
-- Restarting can't be undone. Nor can a new jam once it has appeared, but the old one is in the book if it was played.
+- A restart that throws away a move says "Restarted. Press u to take that back." Until the next move in that jam, undo takes it back, with no cart chosen or rolling, and says "Took back the restart." If a cart is rolling, undo only puts that back. A move makes the restart final, even if it's undone.
+- Another restart before that move leaves the first to be taken back, and says so again. Any other restart at move 0 leaves nothing to take back, and has a fresh jam's message.
+- Taking back the restart of a cleared jam shows its victory, which is no new best and changes no score.
+- A new jam can't be undone once it has appeared, but the old one is in the book if it was played.
 - The first jam is made before the game takes over the terminal, so Ctrl-C ends that wait as it would any command, and other keys, even q, are typed ahead for that jam.
 - A new jam has 5, 6, 7 or 8 carts, by its rating, in at least two lengths from 2 to 4. No hatches touch at the start, most carts lack their order, and some cart has to make way for another.
 - Jams are numbered from 0 to 4,294,967,295. A new one takes the next number, and 0 follows the last.
 - Any key closes the rules, and does nothing else. Ctrl-C, Ctrl-L and Ctrl-Z still interrupt, redraw and suspend.
 - In a window that's too small, the game says so and waits. It can still be quit, but takes no other key, even Esc.
-- A jam enters the book when it's first played, and stays. Playing is a move, an undo or restart that changes something, or being shown help. Rolling a cart or putting it back isn't. A restart at move 0 changes something only if the attempt had help.
-- Help is a hint or "no way" that has been shown. A search that ran out or was called off isn't help. Only a restart washes it out.
+- A jam enters the book when it's first played, and stays. Playing is a move, an undo or restart that changes something, taking a restart back, or being shown help. Rolling a cart or putting it back isn't. A restart at move 0 changes something only if the attempt had help.
+- Help is a hint or "no way" that has been shown. A search that ran out or was called off isn't help. Only a restart washes it out, and taking the restart back brings it back.
+- If two windows pick up the same attempt, help that's shown in one counts in both. Two windows that each began the jam afresh have separate attempts.
 - A victory says "You did it alone." or "You had help.", and "A new best!" if it sets or lowers the score of that kind. A tie isn't a new best. Undoing a victory continues the attempt, and keeps the score.
 - However a jam is reached, its latest attempt comes back if that's unfinished, even at move 0, with "Picked up where you left off." and no cart chosen or hint showing. A cleared one gives a fresh attempt, which replaces it only once it's played. A jam in the book isn't made again, so it opens within about a second.
 - With no arguments, the game opens the jam that was played last, or the one that n would give if that was cleared. With an empty book, or a rating alone, the number is random.
 - The open book lists the jams as they were when b was pressed, most recently played first. Up and Down stop at the ends, and Page Up, Page Down, Home and End move the choice too. Enter opens the chosen jam as the book has it then, even if it's the one being played. Esc or b leaves the game as it was, q and Ctrl-C quit, and no other command does anything, even Space.
-- If two windows play one jam, the attempt that was played last is kept, with the best scores of both. A window sees what the other has saved at its next key, but the game on its screen doesn't change.
+- If two windows play one jam, the attempt that was played last is kept, with the best scores of both. A window sees what the other has saved at its next key, but the game on its screen doesn't change, and nor does a restart that it can take back.
 - A damaged book is renamed to book.damaged-1, or the next number that's free, and the screen says so until the game is quit, when that's printed too. The new book has only what hadn't been saved yet. A book that can't be read at all, or can't be renamed, is left alone, and counts as saving having failed.
+- On a slow disk, a move waits only if the one before it isn't saved yet, and for at most 200 ms. After that play goes on, and the screen says that saving is behind until it has caught up.
 - If saving fails, the screen says so, and it's tried again at each play, every second and on quitting. Meanwhile the window remembers what was played. That try waits up to a second if another window keeps the book locked. If it fails, the reason is printed, and the exit status is the usual one.

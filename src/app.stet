@@ -50,6 +50,8 @@ pub type Notice =
   | across_the_lane(Size)
   | no_such_cart(Size)
   | undone
+  | restarted
+  | restart_undone
   | nothing_to_undo
   | hint(Hint)
   | dead_end
@@ -167,6 +169,8 @@ spec fn has_obeyed(before: App, command: Command, after: App) -> Bool {
     :undo => is_at_rest
       and if before.rolled_to is none and was.past.size > 0 {
         now.past + [now.crossing] == was.past
+      } else if before.rolled_to is none and before.keeper.thrown_away is some(earlier) {
+        now.puzzle == was.puzzle and now.moves == earlier.moves and after.selected is none
       } else {
         now == was
       }
@@ -392,9 +396,10 @@ fn App.restart(edit self) {
   claim has_kept_book(old self, self, may_restart: true)
 
   changes_something = @game.moves_made() > 0 or @keeper.had_help
+  @keeper.restart(@game)
   @set_game(Game.new(@game.puzzle))
-  @keeper.begin_attempt()
   if changes_something { @keeper.record(@game) }
+  if @keeper.thrown_away is not none { @notice = :restarted }
 }
 
 // No cart is left chosen or rolling, and no message is left showing.
@@ -521,9 +526,14 @@ fn App.undo(edit self) {
   require @job is none
   claim has_kept_book(old self, self, may_restart: false)
 
-  if @rolled_to.take() is none {
-    @notice = if @game.undo() { :undone } else { :nothing_to_undo }
-    if @notice is :undone { @keeper.record(@game) }
+  if @rolled_to.take() is not none { return }
+  if @game.undo() {
+    @notice = :undone
+    @keeper.record(@game)
+  } else if @keeper.take_back_restart(@game.puzzle) is some(earlier) {
+    (@game, @selected, @notice) = (earlier, none, :restart_undone)
+  } else {
+    @notice = :nothing_to_undo
   }
 }
 

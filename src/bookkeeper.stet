@@ -1,15 +1,16 @@
 // Writes the attempt that's being played into this window's copy of the book.
 import ./book { Book, loses_nothing }
-import ./entry { Entry, is_no_worse }
+import ./entry { Entry, ThrownAway, is_no_worse }
 import ./game { Game }
 import ./generator { Puzzle }
 
 pub type Bookkeeper {
   pub readonly book: Book,
-  // These three are about the attempt that's being played.
+  // These four are about the attempt that's being played.
   pub readonly had_help: Bool = false,
-  pub readonly is_new_best: Bool = false,  // whether its last play set or lowered a score
-  begun_at: Moment? = none,                // none until it's played
+  pub readonly is_new_best: Bool = false,        // whether its last play set or lowered a score
+  pub readonly thrown_away: ThrownAway? = none,  // by the restart that began it, until a move
+  begun_at: Moment? = none,                      // none until it's played
   now: Moment = Moment.epoch(),
   unsaved: Book = Book.new(),
 }
@@ -24,8 +25,43 @@ pub fn Bookkeeper.hand_over(edit self) -> Book? {
   if @unsaved.entries.is_empty() { none } else { replace(edit @unsaved, Book.new()) }
 }
 
-pub fn Bookkeeper.begin_attempt(edit self) {
-  (@had_help, @is_new_best, @begun_at) = (false, false, none)
+fn Bookkeeper.begin_attempt(edit self, take thrown_away: ThrownAway?) {
+  (@had_help, @is_new_best, @thrown_away, @begun_at) = (false, false, thrown_away, none)
+}
+
+// Begins a new attempt in place of this game. If that has no moves, an earlier restart can still be
+// taken back.
+pub fn Bookkeeper.restart(edit self, game: Game) {
+  had_help = @has_help_to_carry(game.puzzle)
+  @begin_attempt(
+    if game.moves_made() > 0 {
+      begun_at = @begun_at else panic("every move is recorded")
+      ThrownAway { begun_at, had_help, moves: game.moves }
+    } else {
+      @thrown_away.map(earlier => ThrownAway { ..earlier, had_help })
+    }
+  )
+}
+
+// Continues the attempt that a restart threw away, or returns none if there isn't one.
+pub fn Bookkeeper.take_back_restart(edit self, puzzle: Puzzle) -> Game? {
+  earlier = try @thrown_away
+  game = Game.replay(puzzle, earlier.moves) else panic("those moves were made in this jam")
+  (@had_help, @begun_at) = (@has_help_to_carry(puzzle), earlier.begun_at)
+
+  // A victory was scored when it was won. Help since then mustn't make a second score of it.
+  @record(game, may_score: false)
+  game
+}
+
+// Taking a restart back brings along any help from before or since, in this window or another.
+fn Bookkeeper.has_help_to_carry(self, puzzle: Puzzle) -> Bool {
+  @had_help or @thrown_away?.had_help == true or @book_shows_help(puzzle)
+}
+
+// The help may have been shown in another window.
+fn Bookkeeper.book_shows_help(self, puzzle: Puzzle) -> Bool {
+  @begun_at is some(begun_at) and @book.entry_for(puzzle)?.helped_attempts.has(begun_at) == true
 }
 
 // Continues this jam's latest attempt if that's unfinished. Otherwise it begins a new one, and
@@ -41,7 +77,7 @@ pub fn Bookkeeper.pick_up(edit self, puzzle: Puzzle) -> Game? {
     result is none and not @had_help
   }
 
-  @begin_attempt()
+  @begin_attempt(none)
   kept = try @book.entry_for(puzzle)
   if kept.is_cleared { return none }
 
@@ -58,13 +94,13 @@ pub spec fn Bookkeeper.has_written(self, game: Game) -> Bool {
 }
 
 // Call this after each play.
-pub fn Bookkeeper.record(edit self, game: Game, shows_help: Bool = false) {
+pub fn Bookkeeper.record(edit self, game: Game, shows_help: Bool = false, may_score: Bool = true) {
   claim if old @had_help or shows_help { @had_help }
   claim loses_nothing(old @book, @book) and @has_written(game)
 
   // A score only ever changes to this game, once it's finished, and to "alone" only without help.
   spec was = (old @book).entry_for(game.puzzle)
-  spec is_won = game.crossing.is_cleared()
+  spec is_won = may_score and game.crossing.is_cleared()
   claim @book.entry_for(game.puzzle) is some(now)
     and (now.best_alone == (was?.best_alone)
       or (is_won and not @had_help and now.best_alone == game.moves))
@@ -81,14 +117,14 @@ pub fn Bookkeeper.record(edit self, game: Game, shows_help: Bool = false) {
   begun_at = @begun_at else played_at
   @begun_at = begun_at
 
-  // The help may have been shown in another window.
-  if shows_help or kept?.helped_attempts.has(begun_at) == true { @had_help = true }
+  if shows_help or @book_shows_help(game.puzzle) { @had_help = true }
+  if game.moves_made() > 0 { @thrown_away = none }
 
-  played = Frozen.of(Entry.new(game, begun_at, played_at, @had_help))
+  played = Frozen.of(Entry.new(game, begun_at, played_at, @had_help, may_score))
   @is_new_best = if kept is some(earlier) {
     played.has_new_best_over(earlier.value)
   } else {
-    played.is_cleared
+    played.is_cleared and may_score
   }
 
   @book.add(played)

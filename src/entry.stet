@@ -8,6 +8,9 @@ import ./solver
 // An attempt is known by when it was first played, even in another window that picks it up.
 pub data Attempt { begun_at: Moment, played_at: Moment, moves: List<Move> }
 
+// An attempt that a restart threw away, for as long as that can be taken back.
+pub data ThrownAway { begun_at: Moment, had_help: Bool, moves: List<Move> }
+
 // The moves of a game that was finished, or none if there hasn't been one.
 pub type Score = List<Move>?
 
@@ -35,11 +38,18 @@ pub spec fn keeps_scores(entry: Entry, other: Entry) -> Bool {
 }
 
 // The entry for a jam that has had only this attempt.
-pub fn Entry.new(game: Game, begun_at: Moment, played_at: Moment, had_help: Bool) -> Entry {
+pub fn Entry.new(
+  game: Game,
+  begun_at: Moment,
+  played_at: Moment,
+  had_help: Bool,
+  may_score: Bool = true,
+) -> Entry {
   claim result.puzzle == game.puzzle and result.latest.moves == game.moves
   claim result.had_help() == had_help and result.is_cleared == game.crossing.is_cleared()
-  claim result.best_alone == if result.is_cleared and not had_help { game.moves } else { none }
-  claim result.best_with_help == if result.is_cleared and had_help { game.moves } else { none }
+  spec score = if game.crossing.is_cleared() and may_score { some(game.moves) } else { none }
+  claim result.best_alone == if had_help { none } else { score }
+  claim result.best_with_help == if had_help { score } else { none }
 
   proof a_cleared_game_is_a_solution(game)
   is_cleared = game.crossing.is_cleared()
@@ -50,8 +60,8 @@ pub fn Entry.new(game: Game, begun_at: Moment, played_at: Moment, had_help: Bool
     latest: Attempt { begun_at, played_at, moves: game.moves },
     is_cleared,
     helped_attempts,
-    best_alone: if is_cleared and not had_help { game.moves } else { none },
-    best_with_help: if is_cleared and had_help { game.moves } else { none },
+    best_alone: if is_cleared and may_score and not had_help { game.moves } else { none },
+    best_with_help: if is_cleared and may_score and had_help { game.moves } else { none },
   }
 }
 

@@ -114,8 +114,8 @@ test "gentle 1 can be played under Caps Lock" {
   expect type_keys(edit state, "N").contains("Jam 2 · gentle · shortest 8")
 }
 
-test "a restart or a new jam can't be undone" {
-  expect screen_after(each("1>> ru", "1>> n.u")).contains("There's no move to take back.")
+test "a new jam can't be undone" {
+  expect screen_after("1>> n.u").contains("There's no move to take back.")
 }
 
 test "a key that does nothing says why" {
@@ -620,4 +620,111 @@ test "a warning doesn't hide any of a message that takes three rows" {
     })
     .text()
   expect screen.starts_with("one\ntwo\nthree\nThe book isn't being saved.")
+}
+
+const restarted = "Restarted. Press u to take that back."
+const took_back = "Took back the restart."
+const no_move = "There's no move to take back."
+
+// Together these clear gentle 1 in 8 moves. Cart 3 leaves in the opening's third.
+const opening = "1v 3^ ^"
+const ending = "4^ 5>>>1vv2<<<4^^^"
+
+fn gentle_app() -> App { App.new(generator.generate(:gentle, 1)) }
+
+fn expect_after(edit state: App, keys: Str, texts: [Str]) {
+  screen = squeezed(type_keys(edit state, keys))
+  for text in texts { expect screen.contains(text) }
+}
+
+test "u takes back a restart, and then goes on through the moves" {
+  var state = gentle_app()
+  _ = type_keys(edit state, opening)
+  before = state.game
+  expect_after(edit state, "r", ["moves 0", restarted])
+  expect state.game == gentle_app().game
+  expect_after(edit state, "u", ["moves 3", "3 ✓ delivered", took_back])
+  expect state.game == before
+  expect_after(edit state, "u", ["moves 2", "3 wants ✿rose ❀lily", "Took back a move."])
+  expect state.game.crossing == before.past[2]
+  expect_after(edit state, "uu", ["moves 0", "Took back a move."])
+  expect_after(edit state, "u", ["moves 0", no_move])
+}
+
+test "restarting again leaves the restart to be taken back" {
+  var state = gentle_app()
+  expect_after(edit state, "{opening}rrR", [restarted])
+  expect_after(edit state, "\x7f", ["moves 3"])
+  expect_after(edit state, ending, ["Every order delivered in 8 moves!", "alone. A new best!"])
+}
+
+test "a move makes a restart final, even if it's undone" {
+  var state = gentle_app()
+  expect_after(edit state, "{opening}r{each("4^ ", "4^1", "h.h")}", ["moves 1"])
+  expect_after(edit state, "u", ["moves 0", "Took back a move."])
+  expect_after(edit state, each("u", "ru"), ["moves 0", no_move])
+}
+
+test "u puts a rolling cart back first, and one that was rolling at r is where it last stopped" {
+  var state = gentle_app()
+  _ = type_keys(edit state, opening)
+  before = state.game
+  expect_after(edit state, "4^r1v", ["Press Space to stop here"])
+  expect_after(edit state, "u", ["moves 0", "Cart 1 rolls up and down."])
+  expect state.shown_carts() == before.puzzle.start.carts
+  expect_after(edit state, "u", ["moves 3", took_back])
+  expect state.shown_carts() == before.crossing.carts and state.selected is none
+}
+
+test "what isn't a move leaves a restart to be taken back" {
+  keys = each("1", "\t ", "1<", "1>< ", "1>\x1b", "1>r", "??", "bb", "h", "h.", "n\x1b")
+  expect screen_after("1>> r{keys}u") == screen_after("1>> ru")
+  expect screen_after("1>> ru").contains(took_back)
+}
+
+test "only the latest restart that threw away a move is taken back" {
+  expect screen_after("1>> 2<< r3> ru") == screen_after("3> ru")
+  expect screen_after("3> ruru") == screen_after("3> ru")
+  expect screen_after("1>> 2<< r3> ruuu").contains(no_move)
+}
+
+test "taking back the restart of a cleared jam shows its victory, which is no new best" {
+  var state = gentle_app()
+  expect_after(edit state, "{opening}{ending}ru", [
+    "Every order delivered in 8 moves!",
+    "You did it alone. Press",
+  ])
+  expect_after(edit state, "b", ["gentle 1 shortest 8 alone 8 with help - Up/Down"])
+}
+
+test "the book shows a restart, and that it was taken back" {
+  var state = gentle_app()
+  expect_after(edit state, "{opening}rb", ["at move 0"])
+  expect_after(edit state, "\x1bub", ["at move 3"])
+}
+
+test "there's nothing to take back after a restart at move 0, or in another jam" {
+  var state = gentle_app()
+  fresh = type_keys(edit state, "")
+  expect type_keys(edit state, each("r", "1vr", "h.r", "1v ur")) == fresh
+  expect_after(edit state, "u", [no_move])
+  expect_after(edit state, "{opening}rn.u", ["Jam 2", "moves 0", no_move])
+}
+
+test "help from before a restart, or since, counts once that's taken back" {
+  keys = each("h.hru", "h.hrru", "1>> rh.u", "1>> rh.ru", "1>> rh.uru")
+  expect screen_after("{keys}u{solution}").contains("You had help.")
+}
+
+test "a restart that isn't taken back still washes help out" {
+  keys = each("h.hr", "h.hrur", "1>> rh.r", "h.hr3> ruu")
+  expect screen_after("{keys}{solution}").contains("You did it alone.")
+}
+
+test "help after a victory's restart makes no score of that victory" {
+  var state = courier_app()
+  expect_after(edit state, "{detour}{solution}rh.u", ["in 8 moves!", "You had help. Press"])
+  expect scores(state) == (8, none)
+  expect_after(edit state, "{"u".repeat(8)}{solution}", ["You had help. A new best!"])
+  expect scores(state) == (8, 6)
 }

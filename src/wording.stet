@@ -82,6 +82,8 @@ fn news(state: App) -> Text {
     :across_the_lane(mover) => "Cart {mover + 1} only rolls {axis(carts[mover])}."
     :no_such_cart(index) => "There's no cart {index + 1}."
     :undone => "Took back a move."
+    :restarted => "Restarted. Press u to take that back."
+    :restart_undone => "Took back the restart."
     :nothing_to_undo => "There's no move to take back."
     :hint(hint) => advice(hint, carts[hint.move.mover()])
     :dead_end => "There's no way to fill every order from here. Press u to take back a move."

@@ -168,6 +168,54 @@ test "help in one window counts in another that has picked up the same attempt" 
   })
 }
 
+test "a restart can be taken back after the game has ended, and that's saved too" with scenarios {
+  on_machine(() => {
+    first = open_window("gentle 1")
+    press(first, "1v 3^ ^r", ["moves 0", "Restarted. Press u to take that back."])
+    if each(true, false) {
+      quit(first)
+    } else {
+      wait(1s)
+      first.signal(:kill)
+    }
+
+    second = open_window("", ["Jam 1", "moves 0", picked_up])
+    press(second, "u", ["moves 3", "3 ✓ delivered", "Took back the restart."])
+    quit(second)
+    press(open_window("", ["moves 3", picked_up]), "uuuu", ["There's no move to take back."])
+  })
+}
+
+test "help in another window, on either side of a restart, comes back with it" with scenarios {
+  on_machine(() => {
+    first = open_window("gentle 1")
+    (is_shared_before, keys) = (each(true, false), each("u", "ru"))
+    press(first, "1v ", ["moves 1"])
+    if not is_shared_before { press(first, "r", ["Restarted."]) }
+    wait(1s)
+
+    second = open_window("", [picked_up])
+    if is_shared_before { press(first, "r", ["Restarted."]) }
+    press(second, "h", ["Hint:"])
+    wait(1s)
+    press(first, keys, ["moves 1", "Took back the restart."])
+    press(first, "u{short_way}", ["You had help."])
+  })
+}
+
+test "help after a restart isn't help in a window that plays on from before it" with scenarios {
+  on_machine(() => {
+    first = open_window("gentle 1")
+    press(first, "1v ", ["moves 1"])
+    wait(1s)
+
+    second = open_window("", [picked_up])
+    press(first, "rh", ["Hint:"])
+    wait(1s)
+    press(second, "u{short_way}", ["You did it alone."])
+  })
+}
+
 test "a kill loses at most the last move that was shown, however fast they come" with scenarios {
   on_machine(() => {
     window = open_window("gentle 1")

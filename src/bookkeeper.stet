@@ -73,15 +73,17 @@ pub fn Bookkeeper.pick_up(edit self, puzzle: Puzzle) -> Game? {
       and game.puzzle == puzzle
       and game.moves == kept.latest.moves
       and @had_help == kept.had_help()
+      and @thrown_away == kept.latest.thrown_away
   } else {
-    result is none and not @had_help
+    result is none and not @had_help and @thrown_away is none
   }
 
   @begin_attempt(none)
   kept = try @book.entry_for(puzzle)
   if kept.is_cleared { return none }
 
-  (@had_help, @begun_at) = (kept.had_help(), kept.latest.begun_at)
+  (@had_help, @thrown_away, @begun_at) =
+    (kept.had_help(), kept.latest.thrown_away, kept.latest.begun_at)
   Game.replay(puzzle, kept.latest.moves) else panic("an entry only holds legal moves")
 }
 
@@ -91,6 +93,7 @@ pub spec fn Bookkeeper.has_written(self, game: Game) -> Bool {
     and kept.latest.moves == game.moves
     and kept.is_cleared == game.crossing.is_cleared()
     and kept.had_help() == @had_help
+    and kept.latest.thrown_away == @thrown_away
 }
 
 // Call this after each play.
@@ -120,7 +123,7 @@ pub fn Bookkeeper.record(edit self, game: Game, shows_help: Bool = false, may_sc
   if shows_help or @book_shows_help(game.puzzle) { @had_help = true }
   if game.moves_made() > 0 { @thrown_away = none }
 
-  played = Frozen.of(Entry.new(game, begun_at, played_at, @had_help, may_score))
+  played = Frozen.of(Entry.new(game, begun_at, played_at, @had_help, @thrown_away, may_score))
   @is_new_best = if kept is some(earlier) {
     played.has_new_best_over(earlier.value)
   } else {

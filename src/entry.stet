@@ -6,10 +6,15 @@ import ./jam { Jam, Move, is_solution }
 import ./solver
 
 // An attempt is known by when it was first played, even in another window that picks it up.
-pub data Attempt { begun_at: Moment, played_at: Moment, moves: List<Move> }
+pub data Attempt {
+  begun_at: Moment,
+  played_at: Moment,
+  moves: List<Move>,
+  thrown_away: ThrownAway? = none,
+}
 
 // An attempt that a restart threw away, for as long as that can be taken back.
-pub data ThrownAway { begun_at: Moment, had_help: Bool, moves: List<Move> }
+pub data ThrownAway { begun_at: Moment, had_help: Bool, moves: List<Move> } where moves.size > 0
 
 // The moves of a game that was finished, or none if there hasn't been one.
 pub type Score = List<Move>?
@@ -43,9 +48,11 @@ pub fn Entry.new(
   begun_at: Moment,
   played_at: Moment,
   had_help: Bool,
+  thrown_away: ThrownAway? = none,
   may_score: Bool = true,
 ) -> Entry {
   claim result.puzzle == game.puzzle and result.latest.moves == game.moves
+  claim result.latest.thrown_away == thrown_away
   claim result.had_help() == had_help and result.is_cleared == game.crossing.is_cleared()
   spec score = if game.crossing.is_cleared() and may_score { some(game.moves) } else { none }
   claim result.best_alone == if had_help { none } else { score }
@@ -57,7 +64,7 @@ pub fn Entry.new(
   if had_help { helped_attempts.add(begun_at) }
   Entry {
     puzzle: game.puzzle,
-    latest: Attempt { begun_at, played_at, moves: game.moves },
+    latest: Attempt { begun_at, played_at, moves: game.moves, thrown_away },
     is_cleared,
     helped_attempts,
     best_alone: if is_cleared and may_score and not had_help { game.moves } else { none },
@@ -140,6 +147,12 @@ pub fn Entry.from_saved(saved: SavedEntry) -> Entry? {
 
   for score in [saved.best_alone, saved.best_with_help] {
     if score is some(moves) and not solver.clears(copy start, moves) { return none }
+  }
+
+  // A restart can only be taken back if no move has been made since.
+  if saved.latest.thrown_away is some(earlier) {
+    if not saved.latest.moves.is_empty() { return none }
+    _ = try start.after(earlier.moves)
   }
 
   reached = try start.after(saved.latest.moves)

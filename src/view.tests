@@ -728,3 +728,30 @@ test "help after a victory's restart makes no score of that victory" {
   expect_after(edit state, "{"u".repeat(8)}{solution}", ["You had help. A new best!"])
   expect scores(state) == (8, 6)
 }
+
+test "a restart comes back with its jam, and with any help" {
+  var state = courier_app()
+  _ = type_keys(edit state, each("1>> r", "1>> rr", "h.hr", "1>> rh", "1>> rh.r", "{solution}rh"))
+
+  var later = reopened(state)
+  expect_after(edit later, "", ["moves 0", "Picked up where you left off."])
+  if each(true, false) { expect_after(edit later, "r", [restarted]) }
+  expect type_keys(edit later, "u") == type_keys(edit state, "u")
+  expect later.game == state.game and later.game.moves_made() > 0
+  expect later.keeper.had_help == state.keeper.had_help and scores(later) == scores(state)
+}
+
+test "a restart that was made final, or taken back, doesn't come back" {
+  var state = courier_app()
+  _ = type_keys(edit state, each("1>> r3> u", "1>> ruu"))
+
+  var later = reopened(state)
+  expect_after(edit later, "u", ["moves 0", no_move])
+}
+
+test "each jam keeps its own restart" {
+  var state = gentle_app()
+  expect_after(edit state, "{opening}rn.2v r", ["Jam 2", restarted])
+  expect_after(edit state, "bv\ru", ["Jam 1", "moves 3", took_back])
+  expect_after(edit state, "n.u", ["Jam 2", "moves 1", took_back])
+}

@@ -1,6 +1,7 @@
 // Plays at random, and checks each command against the rules as the spec words them. The geometry
 // here is written afresh, since the claims share cart.stet's with the code.
 import random
+import ./book_format
 import ./samples { random_jam }
 
 // A cart's squares as (column, row), nose first.
@@ -82,6 +83,55 @@ test "the rules hold whatever the player does" (seed: u32) {
       == sorted(start.carts.flat_map(each => each.bunches))
     expect shown.all(each => not each.has_left or sorted(each.bunches) == sorted(each.order))
     expect state.game.moves_made() == history.size - 1
+  }
+}
+
+// One jam, as the player remembers it.
+data Memory { game: Game, before_restart: Game? = none }
+
+test "undo gives back just what a restart threw away, in whichever jam" (seed: u32) {
+  var rng = random.new(seed)
+  var jams = List.filled_by(2, number => {
+    Memory {
+      game: Game.new(Puzzle { number: u32(number), start: random_jam(edit rng, 4), shortest: 0 }),
+    }
+  })
+
+  var at = 0, state = App.new(jams[0].game.puzzle, max_hint_positions: 100)
+  for _ in 0..150 {
+    if rng.below(20) == 0 {
+      at = rng.below(2)
+      saved = book_format.decode(book_format.encode(state.keeper.book)) else panic("it's damaged")
+      was = jams[at].game
+      state = App.new(was.puzzle, saved, max_hint_positions: 100)
+      if was.crossing.is_cleared() { jams[at].game = Game.new(was.puzzle) }
+      expect state.game == jams[at].game
+    }
+
+    edit memory = jams[at]
+    command: Command = match rng.below(10) {
+      0 => :restart
+      1 => :undo
+      else => random_command(edit rng)
+    }
+
+    is_rolling = state.shown_carts() != memory.game.crossing.carts
+    state.perform(command)
+    if rng.below(2) == 0 { state.wait() }
+
+    if command is :restart {
+      if memory.game.moves_made() > 0 { memory.before_restart = memory.game }
+      expect (state.notice is :restarted) == (memory.before_restart is not none)
+    } else if command is :undo
+        and not is_rolling
+        and memory.before_restart.take() is some(earlier) {
+      expect state.game == earlier and state.selected is none and not state.keeper.is_new_best
+    } else if state.game.moves_made() > memory.game.moves_made() {
+      expect command is not :undo
+      memory.before_restart = none
+    }
+
+    memory.game = state.game
   }
 }
 

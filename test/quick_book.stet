@@ -41,6 +41,8 @@ fn save_large_book() {
 fn play_with_large_book(terminal: net.Conn, edit screen: tui.Pane) {
   wait_for(terminal, edit screen, "Jam 2000 · gridlock · shortest 20 · moves 19", patience: 1s)
   for moves in reverse 10..19 { interrupt(terminal, edit screen, "u", "moves {moves}") }
+  interrupt(terminal, edit screen, "r", "Restarted. Press u to take that back.")
+  interrupt(terminal, edit screen, "u", "moves 10")
 
   interrupt(
     terminal,

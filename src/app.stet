@@ -2,8 +2,8 @@
 import ./book { Book, loses_nothing, name_of }
 import ./bookkeeper { Bookkeeper }
 import ./cart { Cart, Coordinate, Direction, Flower }
-import ./entry { Entry }
-import ./game { Game }
+import ./entry { Entry, ThrownAway }
+import ./game { Game, the_moves_decide_the_game }
 import ./generator { Puzzle }
 import ./geometry { are_apart }
 import ./jam { Jam, Move, Refusal, is_legal, is_solution, leads_to, was_made }
@@ -77,6 +77,9 @@ pub type App {
   claim if @job is not none { @notice is :quiet and @reading is none }
   // Help is never shown in an attempt that counts as alone.
   claim if @notice is :hint(_) | :dead_end { @keeper.had_help }
+  // A restart can only be taken back until the next move, and is only offered while it can be.
+  claim if @keeper.thrown_away is not none { @game.past.size == 0 }
+  claim if @notice is :restarted { @keeper.thrown_away is not none }
   // A search is only awaited while it's for the current flowers and positions.
   claim if @job is some(:find_hint(searched, max_positions)) {
     searched == @game.crossing and max_positions == @max_hint_positions and @rolled_to is none
@@ -145,6 +148,33 @@ spec fn has_stopped(before: App, after: App) -> Bool {
     }
 }
 
+// Whether a restart has kept the moves that it threw away, or else an earlier restart's, with any
+// help, and says so.
+spec fn has_kept_thrown_moves(before: App, after: App) -> Bool {
+  (was, now) = (before.keeper.thrown_away, after.keeper.thrown_away)
+  now?.moves == (if before.game.past.size > 0 { some(before.game.moves) } else { was?.moves })
+    and if now is some(kept) {
+      after.notice is :restarted
+        and if before.keeper.had_help or was?.had_help == true { kept.had_help }
+    } else {
+      after.notice is :quiet
+    }
+}
+
+// Whether the attempt that was thrown away is back, with its help, and no score has changed.
+spec fn has_taken_back(before: App, earlier: ThrownAway, after: App) -> Bool {
+  was = before.keeper.book.entry_for(before.game.puzzle)
+  now = after.keeper.book.entry_for(before.game.puzzle)
+  after.game.puzzle == before.game.puzzle
+    and after.game.moves == earlier.moves
+    and after.selected is none
+    and after.notice is :restart_undone
+    and (after.keeper.had_help or not earlier.had_help)
+    and not after.keeper.is_new_best
+    and now?.best_alone == was?.best_alone
+    and now?.best_with_help == was?.best_with_help
+}
+
 // What each command does to the game, and to a cart that's rolling.
 spec fn has_obeyed(before: App, command: Command, after: App) -> Bool {
   (was, now) = (before.game, after.game)
@@ -170,7 +200,7 @@ spec fn has_obeyed(before: App, command: Command, after: App) -> Bool {
       and if before.rolled_to is none and was.past.size > 0 {
         now.past + [now.crossing] == was.past
       } else if before.rolled_to is none and before.keeper.thrown_away is some(earlier) {
-        now.puzzle == was.puzzle and now.moves == earlier.moves and after.selected is none
+        has_taken_back(before, earlier, after)
       } else {
         now == was
       }
@@ -178,10 +208,23 @@ spec fn has_obeyed(before: App, command: Command, after: App) -> Bool {
       and now.crossing == was.puzzle.start
       and now.past.size == 0
       and is_at_rest
+      and has_kept_thrown_moves(before, after)
     :new_jam(_) | :toggle_rules => has_not_moved
     :open_book => after.reading is not none
       and identical(after, App { ..before, job: none, reading: after.reading })
   }
+}
+
+// Undo gives exactly the game from before a restart, in any later state of that jam that still has
+// the moves which it threw away.
+pub proof fn a_restart_is_taken_back_exactly(before: App, restarted: App, later: App, after: App) {
+  require before.game.past.size > 0, has_obeyed(before, :restart, restarted)
+  require later.game.puzzle == before.game.puzzle
+  require later.keeper.thrown_away?.moves == restarted.keeper.thrown_away?.moves
+  require later.rolled_to is none, has_obeyed(later, :undo, after)
+  claim after.game == before.game
+
+  the_moves_decide_the_game(after.game, before.game)
 }
 
 // What each command does, whether or not the player is waiting for a job.
@@ -204,11 +247,13 @@ spec fn has_responded(before: App, command: Command, after: App) -> Bool {
 }
 
 // Whatever changes the attempt is written in the book, which loses nothing. Only a restart washes
-// help out.
+// help out. What a restart threw away is kept until the game changes.
 spec fn has_kept_book(before: App, after: App, may_restart: Bool) -> Bool {
   (was, now) = (before.keeper, after.keeper)
   loses_nothing(was.book, now.book)
     and (may_restart or now.had_help or not was.had_help)
+    and (may_restart
+      or now.thrown_away == if after.game == before.game { was.thrown_away } else { none })
     and if after.game != before.game or now.had_help != was.had_help {
       now.has_written(after.game)
     } else {
@@ -221,8 +266,9 @@ spec fn has_finished_job(before: App, after: App) -> Bool {
   now = after.game
   after.job is none and match before.job {
     none => after == before
-    some(:find_hint(_, _)) =>
-      now == before.game and (is_from_search(after.notice) or now.crossing.is_cleared())
+    some(:find_hint(_, _)) => now == before.game
+      and after.keeper.thrown_away == before.keeper.thrown_away
+      and (is_from_search(after.notice) or now.crossing.is_cleared())
     some(:make_jam(wanted, number)) =>
       now.puzzle.rating() == wanted and now.puzzle.number == number and has_just_opened(after)
     some(:reopen(puzzle)) => now.puzzle == puzzle and has_just_opened(after)
@@ -237,9 +283,13 @@ spec fn has_just_opened(state: App) -> Bool {
     and if state.keeper.book.entry_for(state.game.puzzle) is some(kept) and not kept.is_cleared {
       state.game.moves == kept.latest.moves
         and state.keeper.had_help == kept.had_help()
+        and state.keeper.thrown_away == kept.latest.thrown_away
         and state.notice is :picked_up
     } else {
-      state.game.past.size == 0 and not state.keeper.had_help and state.notice is :quiet
+      state.game.past.size == 0
+        and not state.keeper.had_help
+        and state.keeper.thrown_away is none
+        and state.notice is :quiet
     }
 }
 
@@ -250,7 +300,7 @@ pub fn App.new(
 ) -> App {
   claim result.game.puzzle == puzzle and has_just_opened(result)
 
-  var state = App { game: Game.new(puzzle), keeper: Bookkeeper.new(book), max_hint_positions }
+  var state = App.at_start(puzzle, Bookkeeper.new(book), max_hint_positions)
   state.open(puzzle)
   state
 }
@@ -388,23 +438,25 @@ fn App.open(edit self, puzzle: Puzzle) {
   claim @game.puzzle == puzzle and has_just_opened(self)
   claim identical(@keeper.book, old @keeper.book)
 
-  @set_game(Game.new(puzzle))
-  if @keeper.pick_up(puzzle) is some(unfinished) { (@game, @notice) = (unfinished, :picked_up) }
+  unfinished = @keeper.pick_up(puzzle)
+  self = App.at_start(puzzle, @keeper, @max_hint_positions)
+  if unfinished is some(game) { (@game, @notice) = (game, :picked_up) }
 }
 
 fn App.restart(edit self) {
+  claim has_obeyed(old self, :restart, self)
   claim has_kept_book(old self, self, may_restart: true)
 
   changes_something = @game.moves_made() > 0 or @keeper.had_help
   @keeper.restart(@game)
-  @set_game(Game.new(@game.puzzle))
+  self = App.at_start(@game.puzzle, @keeper, @max_hint_positions)
   if changes_something { @keeper.record(@game) }
   if @keeper.thrown_away is not none { @notice = :restarted }
 }
 
-// No cart is left chosen or rolling, and no message is left showing.
-fn App.set_game(edit self, take game: Game) {
-  self = App { game, keeper: @keeper, max_hint_positions: @max_hint_positions }
+// No cart is chosen or rolling, and no message is showing.
+fn App.at_start(take puzzle: Puzzle, take keeper: Bookkeeper, max_hint_positions: Size) -> App {
+  App { game: Game.new(puzzle), keeper, max_hint_positions }
 }
 
 fn App.ask_for_jam(edit self, challenge: Challenge) {
@@ -447,6 +499,7 @@ fn App.pending_slide(self) -> Move? { :slide(try @selected, try @rolled_to) }
 
 fn App.choose(edit self, index: Size) {
   require @job is none
+  claim has_obeyed(old self, :choose(index), self)
   claim has_kept_book(old self, self, may_restart: false)
 
   if index >= @game.crossing.carts.size {
@@ -461,6 +514,7 @@ fn App.choose(edit self, index: Size) {
 
 fn App.choose_next(edit self) {
   require @job is none
+  claim has_stopped(old self, self)
   claim has_kept_book(old self, self, may_restart: false)
 
   count = @game.crossing.carts.size
@@ -492,6 +546,7 @@ fn App.roll(edit self, direction: Direction) {
 
 fn App.stop(edit self) {
   require @job is none
+  claim has_stopped(old self, self)
   claim has_kept_book(old self, self, may_restart: false)
 
   if @pending_slide() is some(move) { @play(move) }
@@ -524,6 +579,7 @@ fn App.play(edit self, move: Move) {
 // If a cart is rolling, this only puts it back.
 fn App.undo(edit self) {
   require @job is none
+  claim has_obeyed(old self, :undo, self)
   claim has_kept_book(old self, self, may_restart: false)
 
   if @rolled_to.take() is not none { return }

@@ -100,6 +100,7 @@ pub spec fn Bookkeeper.has_written(self, game: Game) -> Bool {
 pub fn Bookkeeper.record(edit self, game: Game, shows_help: Bool = false, may_score: Bool = true) {
   claim if old @had_help or shows_help { @had_help }
   claim loses_nothing(old @book, @book) and @has_written(game)
+  claim @thrown_away == if game.past.size > 0 { none } else { old @thrown_away }
 
   // A score only ever changes to this game, once it's finished, and to "alone" only without help.
   spec was = (old @book).entry_for(game.puzzle)

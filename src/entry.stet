@@ -31,6 +31,8 @@ pub type Entry {
   // A best score is a game that clears the jam by the rules.
   claim if @best_alone is some(moves) { is_solution(@puzzle.start, moves) }
   claim if @best_with_help is some(moves) { is_solution(@puzzle.start, moves) }
+  // A move makes a restart final.
+  claim if @latest.thrown_away is not none { @latest.moves.size == 0 }
 
 // Whether `score` is at least as good as `other`.
 pub spec fn is_no_worse(score: Score, other: Score) -> Bool {
@@ -51,6 +53,7 @@ pub fn Entry.new(
   thrown_away: ThrownAway? = none,
   may_score: Bool = true,
 ) -> Entry {
+  require thrown_away is none or game.moves_made() == 0
   claim result.puzzle == game.puzzle and result.latest.moves == game.moves
   claim result.latest.thrown_away == thrown_away
   claim result.had_help() == had_help and result.is_cleared == game.crossing.is_cleared()

@@ -23,7 +23,7 @@ This is cart 8. It points at its gate, and the striped square is its hatch. When
 | Arrows | Roll it along its lane, or out through its gate |
 | Space, Enter | Stop it there. That's one move, and so is leaving |
 | Esc | Put it back without stopping, or call off a wait |
-| u, Backspace | Undo |
+| u, Backspace | Undo a move, or a restart |
 | h | Show a hint. Once it's shown, press h again to play that move |
 | r | Restart this jam |
 | n, +, - | Make a new jam: of the same rating, harder or easier |
@@ -33,13 +33,15 @@ This is cart 8. It points at its gate, and the striped square is its hatch. When
 
 Capital letters work too.
 
+A restart can be taken back until your next move in that jam, even if you leave the jam or quit in between. If a cart is rolling, u puts that back first.
+
 A hint or a new jam can take a few seconds. Meanwhile Esc calls it off, and q or Ctrl-C quits. During a search h does nothing, and any other command calls the search off and then acts as usual. During the wait for a new jam, n, + and - skip on to a further one, and the other commands do nothing.
 
 A jam is rated by its shortest solution: *gentle* up to 9 moves, *busy* up to 13, *tangled* up to 17, and *gridlock* beyond that.
 
 ## The book
 
-Every jam that you play goes in the book, with your latest attempt and two best scores: the fewest moves alone, and the fewest with help. An attempt has had help once it has been shown a hint or "no way", and only a restart washes that out. However you come back to an unfinished jam, it's as you left it, with every undo.
+Every jam that you play goes in the book, with your latest attempt and two best scores: the fewest moves alone, and the fewest with help. An attempt has had help once it has been shown a hint or "no way", and only a restart washes that out. Taking the restart back brings that help back, with any that was shown since. However you come back to an unfinished jam, it's as you left it, with every undo.
 
 The book is the file `book` in the folder that CARTS_HOME names, or else in `~/.local/share/flower-carts`. Each move is saved at once, and two windows can share it. A damaged book is renamed to `book.damaged-1`, or the next free number, and a new one begins. The screen says so, as it does while saving isn't working.
 
@@ -59,6 +61,7 @@ For whatever the player does (src/app.stet, src/jobs.stet and `status` in src/wo
 - A hint on the screen is the first move of a plan that clears the jam from the current flowers and positions. Its swaps are the ones that the move makes, and its count is that plan's length. Asking again plays that move.
 - "There's no way" and "The search ran out" are shown only while that's the search's answer for the current crossing.
 - When there's no wait and the book is closed, rolling takes the chosen cart one square, or out, whenever the rules allow it. Stopping, putting back, undoing, restarting and choosing a cart by its number do what they say, and no command makes a move other than the one that's rolled or hinted.
+- A restart keeps the moves that it throws away, and offers to take them back. They stay until a move is made or they're taken back, even through another restart. Undo then gives exactly the carts, flowers, moves and undo from before the restart, with no cart chosen or rolling.
 - Asking for a hint puts a rolling cart back. During the search h changes nothing, and any other command calls it off and then does the same as usual.
 - Asking for a new jam moves nothing. During that wait, only Esc and asking for a further jam change anything.
 - Esc calls off either wait, and leaves the carts, flowers, chosen cart, moves and undo as they were, with any cart that's still rolling.
@@ -71,9 +74,10 @@ These proofs start at the command that a key stands for, and end at the carts an
 For the book that a window holds (src/entry.stet, src/book.stet, src/bookkeeper.stet and src/app.stet):
 - A best score is a list of legal moves that clears its jam, even in a book that was read from the disk. Play only changes a score to the game that has just been finished, and only changes "alone" if that attempt hasn't had help.
 - An attempt has had help whenever a hint or "no way" is its message, and no command but a restart changes that back. No other answer to a search counts as help, or changes the book.
-- Each move, undo or restart that changes the game, and each hint or "no way", makes that attempt the jam's latest in the book.
+- Taking a restart back keeps any help that this window knew of, from before it or since. It changes no score, and is no new best.
+- Each move, undo or restart that changes the game, and each hint or "no way", makes that attempt the jam's latest in the book, with any restart that it can take back. Taking one back counts as an undo.
 - Adding plays to a book removes no jam, and makes no score worse. Of two attempts it keeps the one with the later time. The exception is an entry that has other carts under the same rating and number, which this version never makes: that's replaced.
-- Opening a jam gives the moves and the help of the book's unfinished attempt, with no cart chosen or rolling and no hint, or else a fresh attempt. The same moves always give the same carts, flowers and undo (src/game.stet).
+- Opening a jam gives the moves and the help of the book's unfinished attempt, with no cart chosen or rolling and no hint, or else a fresh attempt. The only restart that can then be taken back is that attempt's own, so never another jam's. The same moves always give the same carts, flowers and undo (src/game.stet).
 - While the book is open, no command of the game changes anything. Opening and closing it leaves the game as it was, apart from calling off a search.
 - The file is only replaced after the lock has been taken and its last reading found no damage (src/book_file.stet).
 
@@ -85,7 +89,9 @@ For every new jam (src/generator.stet):
 
 The search itself isn't proved. Every plan that it finds, for a hint or a new jam, is played to its end by the proved rules before it's used, and the program panics if that fails. What's said above about clearing a jam rests on that check.
 
-Each time that the book is read, its checksum is tested, and all of its attempts and scores are played by the proved rules. A jam's carts and its shortest aren't worked out again, so only the checksum vouches for those.
+Each time that the book is read, its checksum is tested, and all of its attempts and scores are played by the proved rules, and so are the moves that a restart threw away. A jam's carts and its shortest aren't worked out again, so only the checksum vouches for those.
+
+Taking a restart back plays its moves again by those rules, and the program panics if they refuse one. That they never do is only tested.
 
 ## What's only tested
 
@@ -97,6 +103,7 @@ Each time that the book is read, its checksum is tested, and all of its attempts
 - That the work goes on in the background (src/background.stet), that keys act within a quarter of a second meanwhile, and that work which is called off stops using the processor. test/run.stet tries those in the built program, with quitting, resizing and Ctrl-L. Ctrl-Z during a wait has only been tried by hand.
 - That what's in a window's book reaches the disk and reads back the same, and that a kill loses at most the last move, or a hint that was shown in the few milliseconds before it. So are sharing the book between windows, setting a damaged one aside, and carrying on when saving fails. src/autosave.tests runs the whole program on a simulated machine, with kills, power cuts and a failing disk.
 - That a restart washes help out, and that one which changes nothing isn't written in the book.
+- That help from another window counts when a restart is taken back, and that a book from before restarts could be taken back still opens.
 - That a jam in the book opens within a second, and that keys act within a quarter of a second with 2,000 jams (test/quick_book.stet).
 - Which key gives which command, which cart Tab chooses, which rating and number n, + and - ask for, and which jam the game starts with.
 - The wording of a hint, the other messages, such as the swaps that a stop announces and the praise for a victory, the book's order and counts, and all the drawing.

@@ -61,7 +61,7 @@ For whatever the player does (src/app.stet, src/jobs.stet and `status` in src/wo
 - A hint on the screen is the first move of a plan that clears the jam from the current flowers and positions. Its swaps are the ones that the move makes, and its count is that plan's length. Asking again plays that move.
 - "There's no way" and "The search ran out" are shown only while that's the search's answer for the current crossing.
 - When there's no wait and the book is closed, rolling takes the chosen cart one square, or out, whenever the rules allow it. Stopping, putting back, undoing, restarting and choosing a cart by its number do what they say, and no command makes a move other than the one that's rolled or hinted.
-- A restart keeps the moves that it throws away, and offers to take them back. They stay until a move is made or they're taken back, even through another restart. Undo then gives exactly the carts, flowers, moves and undo from before the restart, with no cart chosen or rolling.
+- A restart that throws away moves can be taken back until the next move, even after another restart. That gives exactly the carts, flowers, moves and undo from before it, with no cart chosen or rolling.
 - Asking for a hint puts a rolling cart back. During the search h changes nothing, and any other command calls it off and then does the same as usual.
 - Asking for a new jam moves nothing. During that wait, only Esc and asking for a further jam change anything.
 - Esc calls off either wait, and leaves the carts, flowers, chosen cart, moves and undo as they were, with any cart that's still rolling.
@@ -72,14 +72,17 @@ For whatever the player does (src/app.stet, src/jobs.stet and `status` in src/wo
 These proofs start at the command that a key stands for, and end at the carts and the message that are handed to the screen.
 
 For the book that a window holds (src/entry.stet, src/book.stet, src/bookkeeper.stet and src/app.stet):
-- A best score is a list of legal moves that clears its jam, even in a book that was read from the disk. Play only changes a score to the game that has just been finished, and only changes "alone" if that attempt hasn't had help.
-- An attempt has had help whenever a hint or "no way" is its message, and no command but a restart changes that back. No other answer to a search counts as help, or changes the book.
-- Taking a restart back keeps any help that this window knew of, from before it or since. It changes no score, and is no new best.
-- Each move, undo or restart that changes the game, and each hint or "no way", makes that attempt the jam's latest in the book, with any restart that it can take back. Taking one back counts as an undo.
+- A best score is a list of legal moves that clears its jam, even in a book that was read from the disk. Play only changes a score to the game that has just been finished, and only changes "alone" if that attempt isn't marked as helped.
+- Showing a hint or "no way" marks the attempt as helped, and no command but a restart removes the mark. No other answer to a search counts as help, or changes the book.
+- Taking a restart back keeps that mark, whether it was made before the restart or since. It changes no score, and is no new best.
+- Each move, undo or restart that changes the game is written in the book as the jam's latest attempt, along with any restart that can still be taken back. So is each hint or "no way".
 - Adding plays to a book removes no jam, and makes no score worse. Of two attempts it keeps the one with the later time. The exception is an entry that has other carts under the same rating and number, which this version never makes: that's replaced.
-- Opening a jam gives the moves and the help of the book's unfinished attempt, with no cart chosen or rolling and no hint, or else a fresh attempt. The only restart that can then be taken back is that attempt's own, so never another jam's. The same moves always give the same carts, flowers and undo (src/game.stet).
+- Opening a jam gives the book's unfinished attempt, with its moves and help, or else a fresh one. No cart is chosen or rolling, and no hint shows. The same moves always give the same carts, flowers and undo (src/game.stet).
+- A restart in one jam is never taken back in another.
 - While the book is open, no command of the game changes anything. Opening and closing it leaves the game as it was, apart from calling off a search.
 - The file is only replaced after the lock has been taken and its last reading found no damage (src/book_file.stet).
+
+These proofs cover one command at a time, in one window. Between keys, the window hands its plays over for saving and gets a new copy of the book, and that's only tested. So it isn't proved that a jam, a score or a restart is still there when you come back to it. Nor is it proved that help shown in another window counts.
 
 For every new jam (src/generator.stet):
 - It can be cleared in the number of moves that it gives as its shortest, and that number fits its rating.
@@ -103,7 +106,8 @@ Taking a restart back plays its moves again by those rules, and the program pani
 - That the work goes on in the background (src/background.stet), that keys act within a quarter of a second meanwhile, and that work which is called off stops using the processor. test/run.stet tries those in the built program, with quitting, resizing and Ctrl-L. Ctrl-Z during a wait has only been tried by hand.
 - That what's in a window's book reaches the disk and reads back the same, and that a kill loses at most the last move, or a hint that was shown in the few milliseconds before it. So are sharing the book between windows, setting a damaged one aside, and carrying on when saving fails. src/autosave.tests runs the whole program on a simulated machine, with kills, power cuts and a failing disk.
 - That a restart washes help out, and that one which changes nothing isn't written in the book.
-- That help from another window counts when a restart is taken back, and that a book from before restarts could be taken back still opens.
+- That help from another window counts, even when a restart is taken back. REVIEWS.md has two bugs in how such help meets a restart at move 0.
+- That a book from the previous version still opens.
 - That a jam in the book opens within a second, and that keys act within a quarter of a second with 2,000 jams (test/quick_book.stet).
 - Which key gives which command, which cart Tab chooses, which rating and number n, + and - ask for, and which jam the game starts with.
 - The wording of a hint, the other messages, such as the swaps that a stop announces and the praise for a victory, the book's order and counts, and all the drawing.

@@ -32,3 +32,31 @@ These follow from the rules as they're written, or from gaps that they name. I s
 4. **Damage during play drops every jam and score from the new book,** though the window held a good copy a moment earlier. Should it save that copy?
 5. **Two slips lose a game.** After r, a stray move makes the restart final, even if it's undone. That includes rolling a cart one square and then choosing another, or pressing h twice.
 6. **A kill just as a hint appears forgets the hint.** In 5 of 10 tries, the jam could then be cleared "alone". It takes a script to be that quick.
+
+## 2027-01-08, at 2bc185e
+One new bug, which needs a slow disk and loses no play. The code hasn't changed since the review above, so its two bugs are still open.
+
+I looked where that review didn't, all on the built program, in a terminal:
+- A slow disk, imitated by delaying syncs, renames or opens with strace, and quitting or hanging up during a slow save. A limit on file size.
+- The book under HOME, with that missing, unset, oddly named or reached through a link. Removing or replacing the book's folder during play.
+- Ctrl-Z just after a move, and killing a suspended game.
+- A game of 3,000 moves, with a restart taken back. Two windows on a book of 2,000 jams of 100 moves each, where a key took under 40 ms.
+- A book with times a century ahead. One that was made with other carts and a false shortest is played as it stands, as README.md says, but no player would have one.
+- 2,700 new jams over the four ratings. Each had its rating and fitted the screen, and the slowest took 2.2 s.
+- 100 searches called off, and n held for 200 jams, after which no memory or processor time was still in use. 6,000 h's in a burst played no hint unseen.
+- Keys typed ahead of the first jam, function and keypad keys, a terminal's replies, six terminal settings, and windows from 1 by 1 to 1,000 by 300.
+
+### Bug
+**1. On a disk that's slow to open or rename files, the whole game freezes after each move, with no warning.** A home folder on a network can be like that, though I only imitated one.
+- Input: Play a move in gentle 1, undo it and quit, so that there's a book. Start it as below, which makes each rename take a second. Press 1 Down Space, and a tenth of a second later press 3.
+
+      strace -f -qq -o /dev/null -e trace=renameat -e inject=renameat:delay_enter=1000ms tmp/main gentle 1
+
+- Right answer: Cart 3 is chosen at once, as it is when `fsync` is delayed in place of `renameat` (3 ms). NOTES.md says "On a slow disk, a move waits only if the one before it isn't saved yet, and for at most 200 ms. After that play goes on, and the screen says that saving is behind". Choosing a cart isn't even a move.
+- What it did: The key took 0.9 s, in 3 of 3 tries. In a longer game, moves, r and u stalled as long, and so did ?. The screen never said that saving was behind.
+- With `openat,openat2` delayed by 50 ms in place of that, the key took 0.45 s. At 100 ms, every key took at least that long, and in steady play some took 2 s.
+
+### For the owner to decide
+The rules allow these, and I saw each one.
+1. **Quitting on a very slow disk gives up on a save that was working.** With an empty folder and syncs of 2 s, press 1 Down Space and q. It waits over 7 s, and prints "cleanup failed: the cleanup of a call to as_cleanup may not have finished…" and that the book wasn't saved. The move is gone. With syncs of 3 s, a whole game of four moves went, though the screen had said that saving was behind. With syncs of 1 s, nothing was lost. Should quitting wait for as long as the save takes?
+2. **A window that's suspended during a save stops every other window from saving.** Ctrl-Z 2 ms after a move did that in 1 of 5 tries, and a slower disk would widen the gap. A second window then said that the book wasn't being saved, and on quitting printed "it's busy" and dropped its move. Neither message points to the suspended game. Should Ctrl-Z wait for the save?

@@ -63,7 +63,9 @@ test "a jam comes back with every undo, however the game ended" with scenarios {
 }
 
 // These clear gentle 1, in 8 moves and in 10.
-const short_way = "1v 3^ ^4^ 5>>>1vv2<<<4^^^"
+const opening = "1v 3^ ^"
+const the_rest = "4^ 5>>>1vv2<<<4^^^"
+const short_way = "{opening}{the_rest}"
 const long_way = "4^ v {short_way}"
 
 test "best scores are kept, and a cleared jam is followed by the next" with scenarios {
@@ -213,6 +215,37 @@ test "help after a restart isn't help in a window that plays on from before it" 
     press(first, "rh", ["Hint:"])
     wait(1s)
     press(second, "u{short_way}", ["You did it alone."])
+  })
+}
+
+test "a second restart, in either window, doesn't hide a hint in the other" with scenarios {
+  on_machine(() => {
+    first = open_window("gentle 1")
+    press(first, "{opening}r", ["Restarted."])
+    wait(1s)
+
+    second = open_window("gentle 1", [picked_up])
+    press(each(first, second), "r", ["Restarted."])
+    wait(1s)
+    press(second, "h", ["Hint:"])
+    wait(1s)
+    press(first, "u{the_rest}", ["You had help."])
+    press(first, "b", ["alone - with help 8"])
+  })
+}
+
+test "nor does a restart at move 0 with nothing to take back" with scenarios {
+  on_machine(() => {
+    earlier = open_window("gentle 1")
+    press(earlier, "1v u", ["Took back a move."])
+    quit(earlier)
+
+    (first, second) = (open_window("gentle 1"), open_window("gentle 1"))
+    press(first, "r", ["Choose a cart"])
+    press(second, "h", ["Hint:"])
+    wait(1s)
+    press(first, short_way, ["You had help."])
+    press(first, "b", ["alone - with help 8"])
   })
 }
 

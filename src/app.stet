@@ -246,8 +246,9 @@ spec fn has_responded(before: App, command: Command, after: App) -> Bool {
   }
 }
 
-// Whatever changes the attempt is written in the book, which loses nothing. Only a restart washes
-// help out. What a restart threw away is kept until the game changes.
+// Whatever changes the attempt is written in the book, which loses nothing, and any other command
+// leaves no trace. Only a restart washes help out. What a restart threw away is kept until the game
+// changes.
 spec fn has_kept_book(before: App, after: App, may_restart: Bool) -> Bool {
   (was, now) = (before.keeper, after.keeper)
   loses_nothing(was.book, now.book)
@@ -257,7 +258,7 @@ spec fn has_kept_book(before: App, after: App, may_restart: Bool) -> Bool {
     and if after.game != before.game or now.had_help != was.had_help {
       now.has_written(after.game)
     } else {
-      may_restart or now.book == was.book
+      now == was
     }
 }
 

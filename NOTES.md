@@ -44,7 +44,7 @@
 - Jams are numbered from 0 to 4,294,967,295. A new one takes the next number, and 0 follows the last.
 - Any key closes the rules, and does nothing else. Ctrl-C, Ctrl-L and Ctrl-Z still interrupt, redraw and suspend.
 - In a window that's too small, the game says so and waits. It can still be quit, but takes no other key, even Esc.
-- A jam enters the book when it's first played, and stays. Playing is a move, an undo or restart that changes something, taking a restart back, or being shown help. Rolling a cart or putting it back isn't. A restart at move 0 changes something only if the attempt had help.
+- A jam enters the book when it's first played, and stays. Playing is a move, an undo or restart that changes something, taking a restart back, or being shown help. Rolling a cart or putting it back isn't. A restart at move 0 changes something only if the attempt had help. One that changes nothing makes no difference later, in any window.
 - Help is a hint or "no way" that has been shown. A search that ran out or was called off isn't help. Only a restart washes it out, and taking the restart back brings it back.
 - If two windows pick up the same attempt, help that's shown in one counts in both. Two windows that each began the jam afresh have separate attempts.
 - A victory says "You did it alone." or "You had help.", and "A new best!" if it sets or lowers the score of that kind. A tie isn't a new best. Undoing a victory continues the attempt, and keeps the score.

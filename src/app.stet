@@ -255,7 +255,7 @@ spec fn has_kept_book(before: App, after: App, may_restart: Bool) -> Bool {
     and (may_restart or now.had_help or not was.had_help)
     and (may_restart
       or now.thrown_away == if after.game == before.game { was.thrown_away } else { none })
-    and if after.game != before.game or now.had_help != was.had_help {
+    and if after.game != before.game or (may_restart and was.had_help and now != was) {
       now.has_written(after.game)
     } else {
       now == was
@@ -448,10 +448,8 @@ fn App.restart(edit self) {
   claim has_obeyed(old self, :restart, self)
   claim has_kept_book(old self, self, may_restart: true)
 
-  changes_something = @game.moves_made() > 0 or @keeper.had_help
   @keeper.restart(@game)
   self = App.at_start(@game.puzzle, @keeper, @max_hint_positions)
-  if changes_something { @keeper.record(@game) }
   if @keeper.thrown_away is not none { @notice = :restarted }
 }
 

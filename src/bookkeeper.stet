@@ -29,9 +29,11 @@ fn Bookkeeper.begin_attempt(edit self, take thrown_away: ThrownAway?) {
   (@had_help, @is_new_best, @thrown_away, @begun_at) = (false, false, thrown_away, none)
 }
 
-// Begins a new attempt in place of this game. If that has no moves, an earlier restart can still be
-// taken back.
+// Begins and records a new attempt in place of this game, unless that would change nothing. If it
+// has no moves, an earlier restart can still be taken back.
 pub fn Bookkeeper.restart(edit self, game: Game) {
+  if game.moves_made() == 0 and not @had_help { return }
+
   had_help = @has_help_to_carry(game.puzzle)
   @begin_attempt(
     if game.moves_made() > 0 {
@@ -41,6 +43,8 @@ pub fn Bookkeeper.restart(edit self, game: Game) {
       @thrown_away.map(earlier => ThrownAway { ..earlier, had_help })
     }
   )
+
+  @record(Game.new(game.puzzle))
 }
 
 // Continues the attempt that a restart threw away, or returns none if there isn't one.

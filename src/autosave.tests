@@ -249,6 +249,25 @@ test "nor does a restart at move 0 with nothing to take back" with scenarios {
   })
 }
 
+test "a restart at move 0 washes out another window's help, though not in that one" with scenarios {
+  on_machine(() => {
+    first = open_window("gentle 1")
+    press(first, "1v u", ["Took back a move."])
+    wait(1s)
+
+    second = open_window("gentle 1", [picked_up])
+    press(second, "h", ["Hint:"])
+    wait(1s)
+    press(first, "r", ["Choose a cart"])
+    quit(first)
+
+    press(open_window("gentle 1"), short_way, ["You did it alone."])
+    wait(1s)
+    press(second, short_way, ["You had help."])
+    press(second, "b", ["alone 8 with help 8"])
+  })
+}
+
 test "a kill loses at most the last move that was shown, however fast they come" with scenarios {
   on_machine(() => {
     window = open_window("gentle 1")

@@ -2,7 +2,7 @@
 // here is written afresh, since the claims share cart.stet's with the code.
 import random
 import ./book_format
-import ./samples { random_jam }
+import ./samples { courier_puzzle, courier_solution, random_jam }
 
 // A cart's squares as (column, row), nose first.
 fn squares(of: Cart) -> List<(Int, Int)> {
@@ -133,6 +133,46 @@ test "undo gives back just what a restart threw away, in whichever jam" (seed: u
 
     memory.game = state.game
   }
+}
+
+type Step = move | undo | restart | hint | reopen
+
+// Takes the steps, clears the jam, and returns the best scores alone and with help. Each hint is
+// shown in the player's window, or else in another that has picked up the same attempt.
+fn scores_after(steps: [Step], hints_elsewhere: Bool) -> (Size?, Size?) {
+  puzzle = courier_puzzle()
+  var player = App.new(puzzle)
+  player.play(:slide(2, 1))
+  player.perform(:undo)
+
+  var other = App.new(puzzle, player.keeper.book)
+  for step in steps {
+    match step {
+      :move => player.play(:slide(2, 1 - player.game.crossing.carts[2].depth))
+      :undo => player.perform(:undo)
+      :restart => player.perform(:restart)
+      :reopen => player = App.new(puzzle, player.keeper.book)
+      :hint => {
+        edit asker = if hints_elsewhere { other } else { player }
+        asker.perform(:put_back)
+        asker.perform(:hint)
+        asker.wait()
+        player.catch_up(copy asker.keeper.book, Moment.epoch())
+      }
+    }
+
+    if player.hand_over_play() is not none { other = App.new(puzzle, player.keeper.book) }
+  }
+
+  while player.game.moves_made() > 0 { player.perform(:undo) }
+  for move in courier_solution() { player.play(move) }
+  kept = player.keeper.book.entry_for(puzzle) else panic("it has been played")
+  (kept.best_alone?.size, kept.best_with_help?.size)
+}
+
+test "help counts the same whichever window showed it" {
+  steps = List.filled_by(5, _ => each(Step.all))
+  expect scores_after(steps, hints_elsewhere: true) == scores_after(steps, hints_elsewhere: false)
 }
 
 test "a hint's search has a limit of 2,000,000 positions, in each jam" {

@@ -17,7 +17,7 @@
 10. Calling off a wait costs me no move, flower or undo.
 11. A jam comes back exactly as I left it, with every undo. Even a killed game loses at most its last move, unless the screen says that saving is behind or isn't working.
 12. A best score is a game that I really finished, and never gets worse.
-13. "Alone" means that I was shown no help in that attempt.
+13. "Alone" means that I was shown no help in that attempt. Help counts the same whichever window showed it, and only a restart washes it out.
 14. Neither of two windows loses the other's entries or scores.
 15. A book that's damaged, or holds play that the rules forbid, is never played from or overwritten.
 16. Taking back a restart gives exactly the carts, flowers and moves that I had before it.
@@ -44,9 +44,9 @@
 - Jams are numbered from 0 to 4,294,967,295. A new one takes the next number, and 0 follows the last.
 - Any key closes the rules, and does nothing else. Ctrl-C, Ctrl-L and Ctrl-Z still interrupt, redraw and suspend.
 - In a window that's too small, the game says so and waits. It can still be quit, but takes no other key, even Esc.
-- A jam enters the book when it's first played, and stays. Playing is a move, an undo or restart that changes something, taking a restart back, or being shown help. Rolling a cart or putting it back isn't. A restart at move 0 changes something only if the attempt had help. One that changes nothing makes no difference later, in any window.
-- Help is a hint or "no way" that has been shown. A search that ran out or was called off isn't help. Only a restart washes it out, and taking the restart back brings it back.
-- If two windows pick up the same attempt, help that's shown in one counts in both. Two windows that each began the jam afresh have separate attempts.
+- A jam enters the book when it's first played, and stays. Playing is a move, an undo or restart that changes something, taking a restart back, or being shown help. Rolling a cart or putting it back isn't. A restart at move 0 changes something only if the attempt had help, in any window. One that changes nothing makes no difference later, whichever window it's pressed in.
+- Help is a hint or "no way" that has been shown. A search that ran out or was called off isn't help. Taking a restart back brings back the help that it washed out.
+- If two windows pick up the same attempt, help that's shown in one counts in both. A restart in one washes it out there, and the other plays on with it. Two windows that each began the jam afresh have separate attempts.
 - A victory says "You did it alone." or "You had help.", and "A new best!" if it sets or lowers the score of that kind. A tie isn't a new best. Undoing a victory continues the attempt, and keeps the score.
 - However a jam is reached, its latest attempt comes back if that's unfinished, even at move 0, with "Picked up where you left off." and no cart chosen or hint showing. A cleared one gives a fresh attempt, which replaces it only once it's played. A jam in the book isn't made again, so it opens within about a second.
 - With no arguments, the game opens the jam that was played last, or the one that n would give if that was cleared. With an empty book, or a rating alone, the number is random.

@@ -76,6 +76,7 @@ For the book that a window holds (src/entry.stet, src/book.stet, src/bookkeeper.
 - Showing a hint or "no way" marks the attempt as helped, and no command but a restart removes the mark. No other answer to a search counts as help, or changes the book.
 - Taking a restart back keeps that mark, whether it was made before the restart or since. It changes no score, and is no new best.
 - Each move, undo or restart that changes the game is written in the book as the jam's latest attempt, along with any restart that can still be taken back. So is each hint or "no way".
+- A restart at move 0 of an attempt that has had no help leaves the attempt and the book just as they were. So does any command but a restart, unless it changes the game.
 - Adding plays to a book removes no jam, and makes no score worse. Of two attempts it keeps the one with the later time. The exception is an entry that has other carts under the same rating and number, which this version never makes: that's replaced.
 - Opening a jam gives the book's unfinished attempt, with its moves and help, or else a fresh one. No cart is chosen or rolling, and no hint shows. The same moves always give the same carts, flowers and undo (src/game.stet).
 - A restart in one jam is never taken back in another.
@@ -105,8 +106,7 @@ Taking a restart back plays its moves again by those rules, and the program pani
 - That a hint or a new jam is drawn before any key can act on it (src/view.tests).
 - That the work goes on in the background (src/background.stet), that keys act within a quarter of a second meanwhile, and that work which is called off stops using the processor. test/run.stet tries those in the built program, with quitting, resizing and Ctrl-L. Ctrl-Z during a wait has only been tried by hand.
 - That what's in a window's book reaches the disk and reads back the same, and that a kill loses at most the last move, or a hint that was shown in the few milliseconds before it. So are sharing the book between windows, setting a damaged one aside, and carrying on when saving fails. src/autosave.tests runs the whole program on a simulated machine, with kills, power cuts and a failing disk.
-- That a restart washes help out, and that one which changes nothing isn't written in the book.
-- That help from another window counts, even when a restart is taken back. REVIEWS.md has two bugs in how such help meets a restart at move 0.
+- That a restart washes help out, and that help from another window counts just as a window's own does. src/app.tests tries every run of five moves, undos, restarts, hints and reopenings both ways.
 - That a book from the previous version still opens.
 - That a jam in the book opens within a second, and that keys act within a quarter of a second with 2,000 jams (test/quick_book.stet).
 - Which key gives which command, which cart Tab chooses, which rating and number n, + and - ask for, and which jam the game starts with.

@@ -251,11 +251,12 @@ spec fn has_responded(before: App, command: Command, after: App) -> Bool {
 // changes.
 spec fn has_kept_book(before: App, after: App, may_restart: Bool) -> Bool {
   (was, now) = (before.keeper, after.keeper)
+  may_wash_out = may_restart and was.knows_of_help(before.game.puzzle)
   loses_nothing(was.book, now.book)
     and (may_restart or now.had_help or not was.had_help)
     and (may_restart
       or now.thrown_away == if after.game == before.game { was.thrown_away } else { none })
-    and if after.game != before.game or (may_restart and was.had_help and now != was) {
+    and if after.game != before.game or (may_wash_out and now != was) {
       now.has_written(after.game)
     } else {
       now == was

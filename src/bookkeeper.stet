@@ -32,7 +32,7 @@ fn Bookkeeper.begin_attempt(edit self, take thrown_away: ThrownAway?) {
 // Begins and records a new attempt in place of this game, unless that would change nothing. If it
 // has no moves, an earlier restart can still be taken back.
 pub fn Bookkeeper.restart(edit self, game: Game) {
-  if game.moves_made() == 0 and not @had_help { return }
+  if game.moves_made() == 0 and not @knows_of_help(game.puzzle) { return }
 
   had_help = @has_help_to_carry(game.puzzle)
   @begin_attempt(
@@ -60,12 +60,14 @@ pub fn Bookkeeper.take_back_restart(edit self, puzzle: Puzzle) -> Game? {
 
 // Taking a restart back brings along any help from before or since, in this window or another.
 fn Bookkeeper.has_help_to_carry(self, puzzle: Puzzle) -> Bool {
-  @had_help or @thrown_away?.had_help == true or @book_shows_help(puzzle)
+  @knows_of_help(puzzle) or @thrown_away?.had_help == true
 }
 
-// The help may have been shown in another window.
-fn Bookkeeper.book_shows_help(self, puzzle: Puzzle) -> Bool {
-  @begun_at is some(begun_at) and @book.entry_for(puzzle)?.helped_attempts.has(begun_at) == true
+// Whether the attempt has had help in any window. `had_help` only learns of another's at a play.
+pub fn Bookkeeper.knows_of_help(self, puzzle: Puzzle) -> Bool {
+  @had_help
+    or @begun_at is some(begun_at)
+      and @book.entry_for(puzzle)?.helped_attempts.has(begun_at) == true
 }
 
 // Continues this jam's latest attempt if that's unfinished. Otherwise it begins a new one, and
@@ -125,7 +127,7 @@ pub fn Bookkeeper.record(edit self, game: Game, shows_help: Bool = false, may_sc
   begun_at = @begun_at else played_at
   @begun_at = begun_at
 
-  if shows_help or @book_shows_help(game.puzzle) { @had_help = true }
+  @had_help = shows_help or @knows_of_help(game.puzzle)
   if game.moves_made() > 0 { @thrown_away = none }
 
   played = Frozen.of(Entry.new(game, begun_at, played_at, @had_help, @thrown_away, may_score))

@@ -303,6 +303,60 @@ test "a damaged book is set aside, and the screen says so" with scenarios {
   })
 }
 
+const both_jams =
+  "▶ gentle 2 shortest 8 alone - with help - at move 0 gentle 1 shortest 8 alone 8 with help -"
+
+test "damage during play costs no jam or score" with scenarios {
+  on_machine(() => {
+    window = open_window("gentle 1")
+    press(window, "{short_way}n", ["Jam 2"])
+    press(window, "2v ", ["moves 1"])
+    wait(1s)
+
+    write_file("carts/book", "spoilt")
+    press(window, "u", ["The book was damaged and has been set aside."])
+    expect read_file_bytes("carts/book.damaged-1") == "spoilt".bytes
+    press(window, "b", [both_jams])
+    quit(window)
+    press(open_window(""), "b", [both_jams])
+  })
+}
+
+test "a window puts back what's missing from the book that another has begun" with scenarios {
+  on_machine(() => {
+    (first, second) = (open_window("gentle 1"), open_window("gentle 2"))
+    press(second, "2v ", ["moves 1"])
+    wait(1s)
+    press(first, short_way, ["A new best!"])
+    wait(1s)
+
+    write_file("carts/book", "spoilt")
+    press(second, "u", ["set aside"])
+    wait(1s)
+    press(first, "b", [both_jams])
+    for window in [first, second] { quit(window) }
+    press(open_window(""), "b", [both_jams])
+    expect read_file_bytes("carts/book.damaged-2") is none
+  })
+}
+
+test "any key puts a missing book back, unless it quits" with scenarios {
+  on_machine(() => {
+    window = open_window("gentle 1")
+    (earlier, keys, is_put_back) =
+      each(("", "q", false), ("", "\x03", false), ("", "xq", true), ("?", "qq", true))
+    press(window, "1v {earlier}", ["moves 1"])
+    wait(1s)
+
+    saved = read_file_bytes("carts/book") else panic("nothing was saved")
+    main_host().run_function(() => io.remove_tree("carts") catch _ { panic("it's still there") })
+    wait(5s)
+    window.type_text(keys)
+    expect window.wait_for_exit(5s) is not none
+    expect read_file_bytes("carts/book") == if is_put_back { some(saved) } else { none }
+  })
+}
+
 const not_saved = "isn't being saved"
 
 test "play goes on if CARTS_HOME names a file, which is left alone" with scenarios {

@@ -1,7 +1,7 @@
 // The book on the disk, which other windows may be changing too.
 import io
 import settings
-import ./book { Book }
+import ./book { Book, loses_nothing }
 import ./book_format
 
 // A window holds the lock for a few milliseconds, unless it has been suspended.
@@ -25,6 +25,8 @@ fn BookFile.known_folder(self) -> Path { @folder else fail io.error("$HOME", :mi
 // Returns false if the book is damaged. That reads as an empty one, as a missing one does.
 // It needs no lock, since a save replaces the whole file at once.
 pub fn BookFile.read(edit self) -> Bool {
+  claim loses_nothing(old @book, @book)
+
   folder = @known_folder()
   found: List<u8>? = io.read("{folder}/book") catch io.Error { reason: :missing, .. } { none }
 

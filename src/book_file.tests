@@ -1,6 +1,7 @@
 import sim
 import system { FakeDisk }
 import tasks
+import ./entry { Entry }
 import ./samples { courier_entry, courier_solution }
 
 with Fs, Disk, FileInfo, FileControl = FakeDisk.new()
@@ -75,6 +76,58 @@ test "each damaged book is set aside under a name of its own" {
   file.update(victory(2))
   expect saved_scores() == [(2, 6)]
   expect Fs.files["carts/book.damaged-1"] == half and Fs.files["carts/book.damaged-2"] == []
+}
+
+data Play { number: u8, detours: u8, is_finished: Bool, had_help: Bool }
+
+type Step = play(window: u8, Play) | look(window: u8) | spoil | delete | bring_back_old_copy(u8)
+
+fn Play.entry(self, turn: Size) -> Frozen<Entry> {
+  moves = courier_solution(Int(@detours % 3))
+  played = if @is_finished { moves[..] } else { moves[..1] }
+  courier_entry(played, u32(turn), @had_help, u32(@number % 2))
+}
+
+fn book_of(plays: [Frozen<Entry>]) -> Book {
+  var book = Book.new()
+  for each in plays { book.add(each) }
+  book
+}
+
+type Steps = List<Step> where it.size <= 30
+
+test "whatever befalls the book, a window's next look puts back all that it has seen" (
+  steps: Steps,
+) {
+  // The model lists the plays that went into the file, and into each window's readings.
+  var on_disk = List<Frozen<Entry>>(), seen = List.filled(3, on_disk)
+  var windows = List.filled_by(3, _ => new_window()), copies = List.filled(1, on_disk)
+  for turn, step in steps {
+    match step {
+      :play(number, _) | :look(number) => {
+        window = number % 3
+        played: List<Frozen<Entry>> = if step is :play(_, play) { [play.entry(turn)] } else { [] }
+        windows[window].update(book_of(played))
+
+        for each in seen[window] + played { on_disk.push_unique(each) }
+        seen[window] = on_disk
+        copies.push(on_disk)
+
+        var newcomer = new_window()
+        expect newcomer.read() and newcomer.book == book_of(on_disk)
+        expect windows[window].book == newcomer.book
+      }
+      :spoil => (Fs.files["carts/book"], on_disk) = (copy "spoilt".bytes, [])
+      :delete => {
+        io.remove_tree("carts")
+        on_disk = []
+      }
+      :bring_back_old_copy(age) => {
+        on_disk = copies[age % copies.size]
+        Fs.files["carts/book"] = book_format.encode(book_of(on_disk))
+      }
+    }
+  }
 }
 
 test "a book that can't be read, or set aside, is left alone" {

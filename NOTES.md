@@ -22,6 +22,7 @@
 15. A book that's damaged, or holds play that the rules forbid, is never played from or overwritten.
 16. Taking back a restart gives exactly the carts, flowers and moves that I had before it.
 17. A restart in one jam is never taken back in another.
+18. Damage costs me no jam or best score seen by a window that I keep using.
 
 ## Other rules
 - A received bunch goes to the back of the cart, and the next bunch moves up to the front.
@@ -52,6 +53,7 @@
 - With no arguments, the game opens the jam that was played last, or the one that n would give if that was cleared. With an empty book, or a rating alone, the number is random.
 - The open book lists the jams as they were when b was pressed, most recently played first. Up and Down stop at the ends, and Page Up, Page Down, Home and End move the choice too. Enter opens the chosen jam as the book has it then, even if it's the one being played. Esc or b leaves the game as it was, q and Ctrl-C quit, and no other command does anything, even Space.
 - If two windows play one jam, the attempt that was played last is kept, with the best scores of both. A window sees what the other has saved at its next key, but the game on its screen doesn't change, and nor does a restart that it can take back.
-- A damaged book is renamed to book.damaged-1, or the next number that's free, and the screen says so until the game is quit, when that's printed too. The new book has only what hadn't been saved yet. A book that can't be read at all, or can't be renamed, is left alone, and counts as saving having failed.
+- A damaged book is renamed to book.damaged-1, or the next number that's free, and the screen says so until the game is quit, when that's printed too. A book that can't be read at all, or can't be renamed, is left alone, and counts as saving having failed.
+- A window that finds the book damaged, missing, or lacking a jam, a score, a later attempt or help that it has seen there, puts those back at its next key, other than one that quits. The later attempt and the better scores win. Only the window that sets a damaged book aside gives a warning. Moves that are still to be saved on quitting bring the rest back with them.
 - On a slow disk, a move waits only if the one before it isn't saved yet, and for at most 200 ms. After that play goes on, and the screen says that saving is behind until it has caught up.
 - If saving fails, the screen says so, and it's tried again at each play, every second and on quitting. Meanwhile the window remembers what was played. That try waits up to a second if another window keeps the book locked. If it fails, the reason is printed, and the exit status is the usual one.

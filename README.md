@@ -45,6 +45,8 @@ Every jam that you play goes in the book, with your latest attempt and two best 
 
 The book is the file `book` in the folder that CARTS_HOME names, or else in `~/.local/share/flower-carts`. Each move is saved at once, and two windows can share it. A damaged book is renamed to `book.damaged-1`, or the next free number, and a new one begins. The screen says so, as it does while saving isn't working.
 
+If the book is damaged or missing, or has lost a jam or a score, each open window puts back what it has seen there at its next key. So **quit every window before you delete the book.**
+
 ## What's proved
 
 For every jam and every move (src/geometry.stet, src/trading.stet, src/jam.stet and src/game.stet):
@@ -81,6 +83,7 @@ For the book that a window holds (src/entry.stet, src/book.stet, src/bookkeeper.
 - Opening a jam gives the book's unfinished attempt, with its moves and help, or else a fresh one. No cart is chosen or rolling, and no hint shows. The same moves always give the same carts, flowers and undo (src/game.stet).
 - A restart in one jam is never taken back in another.
 - While the book is open, no command of the game changes anything. Opening and closing it leaves the game as it was, apart from calling off a search.
+- Whatever the file holds now, reading it costs a window no jam or score that it has read before, except one that the file has other carts for. That the window then puts them back is only tested.
 - The file is only replaced after the lock has been taken and its last reading found no damage (src/book_file.stet).
 
 These proofs cover one command at a time, in one window. Between keys, the window hands its plays over for saving and gets a new copy of the book, and that's only tested. So it isn't proved that a jam, a score or a restart is still there when you come back to it. Nor is it proved that help shown in another window counts.

@@ -115,7 +115,8 @@ pub fn keep(take file: BookFile) {
     }
   }
 
-  if Store.batch().count > 0 and as_cleanup(() => update(edit file)) is some(failure) {
+  if file.has_to_save(Store.batch().plays)
+      and as_cleanup(() => update(edit file)) is some(failure) {
     Log.line("carts: the book wasn't saved: {failure}")
   }
 

@@ -390,6 +390,21 @@ test "a save that failed is made once it can be, and doesn't replace later play"
   })
 }
 
+test "what couldn't be put back is tried again on quitting" with scenarios {
+  on_machine(() => {
+    window = open_window("gentle 1")
+    press(window, short_way, ["A new best!"])
+    wait(1s)
+
+    write_file("carts/book", "spoilt")
+    set_disk_fault(:full)
+    press(window, "b", [not_saved, "alone 8"])
+    set_disk_fault(:ok)
+    quit(window)
+    press(open_window(""), "b", ["alone 8"])
+  })
+}
+
 test "keys don't wait for a window that keeps the lock" with scenarios {
   on_machine(() => {
     window = open_window("gentle 1")

@@ -76,6 +76,16 @@ pub fn Book.add_all(edit self, other: Book) {
   }
 }
 
+// Whether this has a jam, a better score, a later attempt or help that the other lacks.
+pub fn Book.has_more_than(self, other: Book) -> Bool {
+  claim result or loses_nothing(self, other)
+
+  @entries.any((name, own) => {
+    kept = other.entries.get(name) else return true
+    kept.puzzle == own.puzzle and own.has_more_than(kept.value)
+  })
+}
+
 pub fn Book.played_last(self) -> Frozen<Entry>? {
   @entries.values().max_by(each => each.latest.played_at)
 }

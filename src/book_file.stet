@@ -9,8 +9,9 @@ const lock_wait = 1s
 
 pub type BookFile {
   folder: Path?,                         // none if there's no home folder
-  pub readonly book: Book = Book.new(),  // as it was last read or saved
-  contents: List<u8>? = none,            // that book's bytes, so that they're only decoded once
+  pub readonly book: Book = Book.new(),  // all that has been read or saved there
+  has_lost: Bool = false,                // whether the file lacked some of that when it was read
+  contents: List<u8>? = none,            // the file's bytes if they're sound, to decode them once
   pub readonly was_set_aside: Bool = false,
 }
 
@@ -32,20 +33,22 @@ pub fn BookFile.read(edit self) -> Bool {
 
   if found == @contents { return true }
 
-  (@book, @contents) = (Book.new(), none)
-  contents = take found else return true
-  @book = book_format.decode(contents) else return false
-  @contents = contents
-  true
+  decoded = if found is some(contents) { book_format.decode(contents) } else { some(Book.new()) }
+  is_sound = decoded is not none
+  stored = take decoded else Book.new()
+  @has_lost = @book.has_more_than(stored)
+  @book.add_all(stored)
+  @contents = if is_sound { found } else { none }
+  is_sound
 }
 
-// Reads the book, sets it aside if it's damaged, and adds these plays to it.
+// Reads the book, sets it aside if it's damaged, puts back what it has lost, and adds these plays.
 pub fn BookFile.update(edit self, plays: Book) {
   // Only a book that has just been read whole, under the lock, is replaced.
   claim before io.save(_, _) { last BookFile.read returned true and io.lock returned _ }
   claim never uses files except [files.read, io.make_folders, io.lock, io.rename_new, io.save]
 
-  if @read() and plays.entries.is_empty() { return }
+  if @read() and not @has_to_save(plays) { return }
 
   folder = @known_folder()
   if @contents is none { io.make_folders(folder) }
@@ -55,14 +58,16 @@ pub fn BookFile.update(edit self, plays: Book) {
     @was_set_aside = true
   }
 
-  if plays.entries.is_empty() { return }
+  if not @has_to_save(plays) { return }
 
   var book = copy @book
   book.add_all(plays)
   contents = book_format.encode(book)
   io.save("{folder}/book", contents)
-  (@book, @contents) = (book, contents)
+  (@book, @has_lost, @contents) = (book, false, contents)
 }
+
+pub fn BookFile.has_to_save(self, plays: Book) -> Bool { @has_lost or not plays.entries.is_empty() }
 
 fn set_aside(folder: Path) {
   var number = 1

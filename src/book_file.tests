@@ -32,7 +32,7 @@ test "the folder is made only when there's something to save, and again if it's 
 
   io.remove_tree("carts")
   file.update(victory(2))
-  expect saved_scores() == [(2, 6)]
+  expect saved_scores() == [(2, 6), (1, 6)]
 }
 
 fn try_to_save(edit file: BookFile, plays: Book) -> Bool {
@@ -70,11 +70,11 @@ test "each damaged book is set aside under a name of its own" {
   half = copy Fs.files["carts/book"][..40]
   Fs.files["carts/book"] = half
   file.update(Book.new())
-  expect file.was_set_aside and file.book == Book.new()
+  expect file.was_set_aside and saved_scores() == [(1, 6)]
 
   Fs.files["carts/book"] = []
   file.update(victory(2))
-  expect saved_scores() == [(2, 6)]
+  expect saved_scores() == [(2, 6), (1, 6)]
   expect Fs.files["carts/book.damaged-1"] == half and Fs.files["carts/book.damaged-2"] == []
 }
 
@@ -128,6 +128,19 @@ test "whatever befalls the book, a window's next look puts back all that it has 
       }
     }
   }
+}
+
+test "two windows that hold different games of the same length don't go on saving them" {
+  var windows = [new_window(), new_window()], moves = courier_solution()
+  for edit window in windows {
+    io.remove_tree("carts")
+    window.update(book_of([courier_entry(moves, 1)]))
+    moves.swap(4, 5)
+  }
+
+  changes = Disk.changes_tried
+  for edit window in windows { window.update(Book.new()) }
+  expect Disk.changes_tried == changes
 }
 
 test "a book that can't be read, or set aside, is left alone" {

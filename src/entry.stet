@@ -84,6 +84,13 @@ pub fn Entry.has_new_best_over(self, other: Entry) -> Bool {
   beats(@best_alone, other.best_alone) or beats(@best_with_help, other.best_with_help)
 }
 
+// A tie isn't more, or two windows could each go on saving their own side of it.
+pub fn Entry.has_more_than(self, other: Entry) -> Bool {
+  @has_new_best_over(other)
+    or @latest.played_at > other.latest.played_at
+    or not other.helped_attempts.has_all(@helped_attempts)
+}
+
 pub fn Entry.is_cleared_alone_in_shortest(self) -> Bool { @best_alone?.size == @puzzle.shortest }
 
 // Keeps the attempt that was played last, and the better of each score.

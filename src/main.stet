@@ -42,9 +42,9 @@ fn run_view(edit app: App) -> ui.Ending {
 
   autosave.look()
   ui.run(edit app, options, (edit draft, edit provider) => with ui.View = edit provider {
-    // A look on the way out could set a damaged book aside, with no screen left to say so.
+    // A look on the way out would put back a book that the player has just deleted.
     ui.intercept_keys(event => {
-      if event is not :key(:char('q' | 'Q'), _) | :key(:char('c'), :ctrl) { autosave.look() }
+      if not view.quits(draft, event) { autosave.look() }
       false
     })
 

@@ -56,6 +56,11 @@ pub fn show(edit state: App, finished: Finished?, book: Condition) {
   if ui.is_pressed(:char('q')) or ui.is_pressed(:char('Q')) { ui.quit() }
 }
 
+// While the rules are showing, q only closes them.
+pub fn quits(state: App, event: tui.Event) -> Bool {
+  event is :key(:char('c'), :ctrl) or (event is :key(:char('q' | 'Q'), _) and not state.shows_rules)
+}
+
 fn page(edit state: App, finished: Finished?, book: Condition) {
   if state.reading is some(reading) { return open_book(edit state, reading, book) }
 

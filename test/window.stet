@@ -23,11 +23,11 @@ pub fn wait_for(terminal: net.Conn, edit screen: tui.Pane, text: Str, patience: 
 }
 
 // Types the keys, and fails unless the screen then shows `text` promptly.
-pub fn interrupt(terminal: net.Conn, edit screen: tui.Pane, keys: Str, text: Str) {
+pub fn interrupt(terminal: net.Conn, edit screen: tui.Pane, keys: Str, text: Str, limit: Duration = promptly) {
   typed_at = Clock.monotonic()
   terminal.add(keys.bytes)
   wait_for(terminal, edit screen, text)
-  if Clock.monotonic() - typed_at > promptly { panic("it was slow to show {text}") }
+  if Clock.monotonic() - typed_at > limit { panic("it was slow to show {text}") }
 }
 
 // Fails if the program draws anything in this time, which should be what the job would have taken.
@@ -51,6 +51,17 @@ pub fn run_program<E>(
   status: Int = 0,
 ) -> Duration {
   program = settings.program("PROGRAM") else panic("PROGRAM isn't set")
+  command: exec.Command = if jam is some(number) { "{program} gridlock {number}" } else { program }
+  run_command(command, play, last_key, status)
+}
+
+pub fn run_command<E>(
+  command: exec.Command,
+  play: fn(net.Conn, edit tui.Pane) fails E,
+  last_key: Str = "q",
+  status: Int = 0,
+  time_to_end: Duration = promptly,
+) -> Duration {
   options = exec.Start {
     settings: [exec.EnvVar { name: "CARTS_HOME", value: "carts" }],
     input: :terminal,
@@ -60,13 +71,7 @@ pub fn run_program<E>(
     input_permit: exec.any_input(),
   }
 
-  outcome = if jam is some(number) {
-    exec.start("{program} gridlock {number}", options)
-  } else {
-    exec.start("{program}", options)
-  }
-
-  :started(child) = outcome else panic("it didn't start")
+  :started(child) = exec.start(command, options) else panic("it didn't start")
   terminal = Exec.stream(child, :input) else panic("it has no terminal")
   var screen = tui.Pane.new(80, 24, 0)
   play(terminal, edit screen)
@@ -74,9 +79,9 @@ pub fn run_program<E>(
   terminal.add(last_key.bytes)
 
   // Read to the end, since it can't end while the terminal's buffer is full.
-  while tasks.limit_waits(10s, () => terminal.next()) is not none {}
+  while tasks.limit_waits(10s + time_to_end, () => terminal.next()) is not none {}
   _ = Exec.wait_without_reaping(child)
-  if Clock.monotonic() - typed_at > promptly { panic("it was slow to end") }
+  if Clock.monotonic() - typed_at > time_to_end { panic("it was slow to end") }
 
   :ok(user, system, _) = Exec.resource_usage(child) else panic("its processor time isn't known")
   if exec.wait_for_end(child) != :exited(status) { panic("it didn't end with status {status}") }

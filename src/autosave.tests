@@ -1,8 +1,8 @@
 // These tests run copies of the whole program, in windows on a simulated machine.
 import extra/tui
 import server/scenarios {
-  HostProcess, becomes_true, main_host, read_file_bytes, set_disk_fault, start_command, wait,
-  write_file,
+  DiskFault, HostProcess, becomes_true, main_host, read_file_bytes, set_disk_fault, start_command,
+  wait, write_file,
 }
 import ./main
 
@@ -421,6 +421,41 @@ test "keys don't wait for a window that keeps the lock" with scenarios {
 
     quit(window)
     _ = open_window("", ["moves 0", picked_up])
+  })
+}
+
+const behind = "Saving is behind"
+
+test "whatever the disk is slow at, and however fast keys come, none waits long" with scenarios {
+  on_machine(() => {
+    window = open_window("gentle 1")
+    press(window, "4^ ", ["moves 1"])
+    wait(1s)
+
+    set_disk_fault(each(DiskFault.slow(40ms), :slow(90ms), :slow(1s), :stalled("carts/book")))
+    (gap, moves) = (each(0ms, 30ms, 300ms), each(3, 12))
+    for turn in 1..moves {
+      for key in [if turn % 2 == 1 { "\x1b[B" } else { "\x1b[A" }, " "] {
+        if gap > 0ms { wait(gap) }
+        window.type_text(key)
+      }
+    }
+
+    wait(250ms)
+    expect screen(window).contains("moves {moves} ")
+
+    // Unless there's a warning, a kill loses at most the last move.
+    has_warned = screen(window).contains(behind)
+    if has_warned {
+      set_disk_fault(:ok)
+      expect becomes_true(5s, () => not screen(window).contains(behind))
+    }
+
+    window.signal(:kill)
+    set_disk_fault(:ok)
+    shown = screen(open_window(""))
+    expect shown.contains("moves {moves} ")
+      or (not has_warned and shown.contains("moves {moves - 1} "))
   })
 }
 

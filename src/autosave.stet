@@ -1,12 +1,17 @@
-// Saves each play, and fetches what other windows have saved, in a task beside the view.
+// Saves each play, and fetches what other windows have saved, on a thread beside the view's.
+import cores
 import io
 import tasks
 import ./background
 import ./book { Book }
 import ./book_file { BookFile }
 
-// The longest that a key waits for the disk.
+// The longest that the game lags behind the keys for the disk's sake. Waiting uses this up, and it
+// comes back at the same rate, so the waits of keys that come close together don't add up.
 const patience = 200ms
+
+// A play may always wait this long, since not even a held key comes as often.
+const time_between_keys = 25ms
 
 const retry_interval = 1s
 
@@ -18,18 +23,25 @@ pub type Saving = keeping_up | behind | failing
 // What the player has to be told about the book.
 pub data Condition { saving: Saving = :keeping_up, was_set_aside: Bool = false }
 
-pub shared port Store = Shelf {
+pub locked port Store = Shelf {
   current,
   condition,
   add,
   ask_to_look,
-  is_looking,
+  is_busy,
   holds_up_play,
   fall_behind,
-  has_work,
+  patience_at,
+  count_wait,
+  wants_update,
   batch,
+  begin_update,
   end_update,
+  close,
+  is_closed,
 }
+
+locked port Savers = cores.Crew<()>
 
 // Plays that haven't been saved. Several of one jam make one entry, so they're counted too.
 type Batch { plays: Book = Book.new(), count: Size = 0 }
@@ -37,8 +49,12 @@ type Batch { plays: Book = Book.new(), count: Size = 0 }
 pub type Shelf {
   book: Book,  // what's saved, and what's still to be
   unsaved: Batch = Batch {},
-  wants_look: Bool = false,
+  is_update_wanted: Bool = false,
+  is_updating: Bool = false,
+  has_closed: Bool = false,
   state: Condition = Condition {},
+  patience_left: Duration = patience,
+  waited_until: MonotonicTime? = none,
 }
 
 pub fn Shelf.new(take book: Book) -> Shelf { Shelf { book } }
@@ -51,27 +67,44 @@ fn Shelf.add(edit self, play: Book) {
   @book.add_all(play)
   @unsaved.plays.add_all(play)
   @unsaved.count += 1
+  @is_update_wanted = true
   update_wanted.wake_all()
 }
 
-// Returns false if there's no need, since an update is already on its way.
+// Returns false if the look isn't worth waiting for, since it has to follow another update.
 fn Shelf.ask_to_look(edit self) -> Bool {
-  if @has_work() or @state.saving is :failing { return false }
-  @wants_look = true
+  if @state.saving is :failing { return false }
+  was_busy = @is_busy()
+  @is_update_wanted = true
   update_wanted.wake_all()
-  true
+  not was_busy
 }
 
-fn Shelf.is_looking(self) -> Bool { @wants_look }
+fn Shelf.is_busy(self) -> Bool { @is_update_wanted or @is_updating }
 
 // A kill may lose one play, but no more unless the screen warns of it.
 fn Shelf.holds_up_play(self) -> Bool { @unsaved.count > 1 and @state.saving is :keeping_up }
 
-fn Shelf.fall_behind(edit self) { @state.saving = :behind }
+fn Shelf.fall_behind(edit self) {
+  if @holds_up_play() { @state.saving = :behind }
+}
 
-fn Shelf.has_work(self) -> Bool { @wants_look or @unsaved.count > 0 }
+fn Shelf.patience_at(self, now: MonotonicTime) -> Duration {
+  min(@patience_left + (now - (@waited_until else now)), patience)
+}
+
+fn Shelf.count_wait(edit self, began: MonotonicTime, ended: MonotonicTime) {
+  (@patience_left, @waited_until) = (max(@patience_at(began) - (ended - began), 0ms), ended)
+}
+
+fn Shelf.wants_update(self) -> Bool { @is_update_wanted }
 
 fn Shelf.batch(self) -> Batch { @unsaved }
+
+fn Shelf.begin_update(edit self) -> Batch {
+  (@is_update_wanted, @is_updating) = (false, true)
+  @unsaved
+}
 
 // `saved_count` is how many plays the update saved, or none if it failed.
 fn Shelf.end_update(edit self, take stored: Book, was_set_aside: Bool, saved_count: Size?) {
@@ -79,11 +112,11 @@ fn Shelf.end_update(edit self, take stored: Book, was_set_aside: Bool, saved_cou
   if @unsaved.count == 0 { @unsaved = Batch {} }
 
   stored.add_all(@unsaved.plays)
-  (@book, @wants_look) = (stored, false)
+  (@book, @is_updating) = (stored, false)
 
   saving: Saving = if saved_count is none {
     :failing
-  } else if @unsaved.count > 1 and @state.saving is not :keeping_up {
+  } else if @unsaved.count > 0 and @state.saving is not :keeping_up {
     :behind
   } else {
     :keeping_up
@@ -94,30 +127,65 @@ fn Shelf.end_update(edit self, take stored: Book, was_set_aside: Bool, saved_cou
   update_ended.wake_all()
 }
 
+fn Shelf.close(edit self) {
+  @has_closed = true
+  update_wanted.wake_all()
+}
+
+fn Shelf.is_closed(self) -> Bool { @has_closed }
+
 // Waits to hear of what other windows have saved.
 pub fn look() {
-  if Store.ask_to_look() {
-    _ = update_ended.wait_until(patience, () => not Store.is_looking())
-  }
+  if Store.ask_to_look() { wait_briefly(0ms, () => not Store.is_busy()) }
 }
 
 // Returns at once, unless the play before this one hasn't been saved yet.
 pub fn save(play: Book) {
   Store.add(play)
-  if not update_ended.wait_until(patience, () => not Store.holds_up_play()) { Store.fall_behind() }
+  wait_briefly(time_between_keys, () => not Store.holds_up_play())
+  Store.fall_behind()
+}
+
+fn wait_briefly(at_least: Duration, is_done: nonblocking fn() -> Bool) {
+  began = Clock.monotonic()
+  _ = update_ended.wait_until(max(Store.patience_at(began), at_least), is_done)
+  Store.count_wait(began, Clock.monotonic())
+}
+
+// Keeps the book while `play` runs. That takes a thread, since even under `cores.without_blocking`
+// a rename holds up every task on its own.
+pub fn keep_during<R: Copy + Owned>(file: BookFile, play: concurrent fn() -> R) -> R {
+  with Savers = cores.Crew<()>.new(max_threads: 1) {
+    cores.with_threads(
+      Savers,
+      () => {
+        if not Savers.start(()) { panic("there's no thread to save the book on") }
+        outcome = play()
+        Store.close()
+        outcome
+      },
+      _ => tasks.cancel_when(
+        () => keep(file),
+        () => { _ = update_wanted.wait_until(() => Store.is_closed()) },
+      ),
+    )
+  }
 }
 
 // Runs until it's canceled, and then saves what's left.
-pub fn keep(take file: BookFile) {
-  while update_wanted.wait_until(() => Store.has_work()) and not tasks.is_canceled() {
-    while update(edit file) is not none and not tasks.is_canceled() {
-      _ = update_wanted.wait(retry_interval)
-    }
+fn keep(take file: BookFile) {
+  var failure: io.Error? = none
+  loop {
+    pause = if failure is none { forever } else { retry_interval }
+    _ = update_wanted.wait_until(pause, () => Store.wants_update())
+    if tasks.is_canceled() { break }
+    failure = update(edit file)
   }
 
-  if file.has_to_save(Store.batch().plays)
-      and as_cleanup(() => update(edit file)) is some(failure) {
-    Log.line("carts: the book wasn't saved: {failure}")
+  is_owed = failure is not none and file.has_to_save(Store.batch().plays)
+  if is_owed or Store.wants_update() { failure = as_cleanup(() => update(edit file)) }
+  if failure is some(reason) and file.has_to_save(Store.batch().plays) {
+    Log.line("carts: the book wasn't saved: {reason}")
   }
 
   // The last save may have found the damage, too late for the screen.
@@ -128,7 +196,7 @@ pub fn keep(take file: BookFile) {
 
 // Returns the failure, if there is one.
 fn update(edit file: BookFile) -> io.Error? {
-  batch = Store.batch()
+  batch = Store.begin_update()
   file.update(batch.plays) catch failure {
     Store.end_update(file.book, file.was_set_aside, none)
     return failure

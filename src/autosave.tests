@@ -459,6 +459,22 @@ test "whatever the disk is slow at, and however fast keys come, none waits long"
   })
 }
 
+test "a key that comes late in a slow save still looks at the book" with scenarios {
+  on_machine(() => {
+    window = open_window("gentle 1")
+    press(window, "1v ", ["moves 1"])
+    wait(1s)
+
+    set_disk_fault(:slow(1s))
+    press(window, "u", ["moves 0"])
+    wait(1s)
+    write_file("carts/book", "spoilt")
+    window.type_text("x")
+    wait(10s)
+    expect screen(window).contains("set aside")
+  })
+}
+
 test "with no home folder either, it says from the start that nothing is saved" with scenarios {
   scenarios.run(main.main, autostart: false, () => quit(open_window("gentle 1", [not_saved])))
 }

@@ -34,6 +34,9 @@ pub fn Desk.finished(self) -> Finished? { @done }
 
 // Runs until it's canceled.
 pub fn do_jobs() {
+  // The first count opens some files, which would otherwise hold up the key for the first job.
+  _ = cores.count()
+
   while job_changed.wait_for_item(() => Work.unfinished()) is :ok(job) {
     // A cancel stops the other thread, and drops what it has done.
     outcome = tasks.cancel_on_wake(job_changed, () => cores.compute(() => jobs.run(job)))

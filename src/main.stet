@@ -32,7 +32,7 @@ const time_to_stop = 5s
 
 // Each pass of the view starts from the latest book. After it, the background is told what the
 // player is now waiting for, and what has been played.
-fn run_view(edit app: App) -> ui.Ending {
+fn run_view(take app: App) -> ui.Ending {
   options = ui.Options {
     uses_mouse: false,
     uses_alt: false,
@@ -56,13 +56,12 @@ fn run_view(edit app: App) -> ui.Ending {
 }
 
 // Takes over the terminal, runs the view until it ends, and then puts the terminal back.
-fn run_on_screen(edit app: App, file: BookFile) -> ui.Ending {
-  (ending, received) = terminal.full_screen(time_to_stop, screen => with ScreenIo = screen.io() {
-    with Work = Desk.new(), Store = Shelf.new(file.book) {
-      tasks.cancel_when(
-        () => run_view(edit app),
-        () => { _ = tasks.all(background.do_jobs, () => autosave.keep(file)) },
-      )
+fn run_on_screen(app: App, file: BookFile) -> ui.Ending {
+  (ending, received) = terminal.full_screen(time_to_stop, screen => {
+    with Store = Shelf.new(file.book) {
+      autosave.keep_during(file, () => with ScreenIo = screen.io(), Work = Desk.new() {
+        tasks.cancel_when(() => run_view(app), background.do_jobs)
+      })
     }
   })
 
@@ -88,8 +87,8 @@ pub fn main() -> u8 {
   _ = file.read() catch _ {}
 
   name = first_jam(options, file.book)
-  var app = App.new(file.book.puzzle_named(name) else generator.generate(name.0, name.1), file.book)
-  ending = run_on_screen(edit app, file) catch e {
+  app = App.new(file.book.puzzle_named(name) else generator.generate(name.0, name.1), file.book)
+  ending = run_on_screen(app, file) catch e {
     return io.report(1, "carts: can't use the terminal: {e}")
   }
 

@@ -50,6 +50,7 @@ fn make_four_moves(terminal: net.Conn, edit screen: tui.Pane) {
     (" ", "moves 2"),
     ("\x1b[A", "moves 3"),
     ("4\x1b[A ", "moves 4"),
+    ("h", "Hint:"),
   ] {
     interrupt(terminal, edit screen, key, text, about_a_quarter_second)
   }
@@ -64,7 +65,7 @@ fn main() {
     return
   }
 
-  for (calls, delay) in [("/^rename", 1s), ("/^openat", 100ms)] {
+  for (calls, delay) in [("/^rename", 1s), ("/^openat", 100ms), ("/^openat", 200ms)] {
     begin_book()
     _ = run_command(delaying(calls, delay), make_four_moves, time_to_end: 30s)
     expect_saved(moves: 4)

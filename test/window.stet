@@ -23,7 +23,13 @@ pub fn wait_for(terminal: net.Conn, edit screen: tui.Pane, text: Str, patience: 
 }
 
 // Types the keys, and fails unless the screen then shows `text` promptly.
-pub fn interrupt(terminal: net.Conn, edit screen: tui.Pane, keys: Str, text: Str, limit: Duration = promptly) {
+pub fn interrupt(
+  terminal: net.Conn,
+  edit screen: tui.Pane,
+  keys: Str,
+  text: Str,
+  limit: Duration = promptly,
+) {
   typed_at = Clock.monotonic()
   terminal.add(keys.bytes)
   wait_for(terminal, edit screen, text)

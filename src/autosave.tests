@@ -475,6 +475,23 @@ test "a key that comes late in a slow save still looks at the book" with scenari
   })
 }
 
+const saving = "Saving the book. Press Ctrl-C to give up."
+
+test "quitting on a slow disk waits for the moves to be saved, and says so" with scenarios {
+  on_machine(() => {
+    window = open_window("gentle 1")
+    set_disk_fault(:slow(3s))
+    press(window, "{opening}4^ ", ["moves 4"])
+    press(window, "q", [saving])
+    expect window.wait_for_exit(60s) == 0
+    for text in ["cleanup failed", "wasn't saved"] {
+      expect not window.terminal_output().contains(text)
+    }
+
+    _ = open_window("gentle 1", ["moves 4"])
+  })
+}
+
 test "with no home folder either, it says from the start that nothing is saved" with scenarios {
   scenarios.run(main.main, autostart: false, () => quit(open_window("gentle 1", [not_saved])))
 }

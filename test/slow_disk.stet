@@ -58,6 +58,12 @@ fn make_four_moves(terminal: net.Conn, edit screen: tui.Pane) {
   if not shows(screen, behind) { panic("it didn't say that saving is behind") }
 }
 
+fn quit_after_four_moves(terminal: net.Conn, edit screen: tui.Pane) {
+  make_four_moves(terminal, edit screen)
+  terminal.add("q".bytes)
+  wait_for(terminal, edit screen, "Saving the book. Press Ctrl-C to give up.")
+}
+
 fn main() {
   probe = exec.run("strace -f -qq -o /dev/null true").output_if_ok() catch _ { none }
   if probe is none {
@@ -70,4 +76,8 @@ fn main() {
     _ = run_command(delaying(calls, delay), make_four_moves, time_to_end: 30s)
     expect_saved(moves: 4)
   }
+
+  io.remove_tree("carts")
+  _ = run_command(delaying("fsync", 3s), quit_after_four_moves, last_key: "", time_to_end: 60s)
+  expect_saved(moves: 4)
 }

@@ -484,11 +484,40 @@ test "quitting on a slow disk waits for the moves to be saved, and says so" with
     press(window, "{opening}4^ ", ["moves 4"])
     press(window, "q", [saving])
     expect window.wait_for_exit(60s) == 0
-    for text in ["cleanup failed", "wasn't saved"] {
-      expect not window.terminal_output().contains(text)
-    }
+    for text in ["cleanup failed", "wasn't saved"] { expect not has_printed(window, text) }
 
     _ = open_window("gentle 1", ["moves 4"])
+  })
+}
+
+const unsaved = "carts: the book wasn't saved"
+
+fn has_printed(window: HostProcess, text: Str) -> Bool { window.terminal_output().contains(text) }
+
+test "however it's quit, and whenever, it waits a minute for saving and no longer" with scenarios {
+  set_time_limit(120s)
+  on_machine(() => {
+    window = open_window("gentle 1")
+    press(window, "1v ", ["moves 1"])
+    wait(1s)
+
+    // Two saves are left, and each has two syncs.
+    sync = each(100ms, 2s, 14s, 40s)
+    (key, status) = each(("q", 0), ("\x03", 130))
+    set_disk_fault(:slow(sync))
+    window.type_text("3\x1b[A \x1b[A")
+    wait(each(0ms, 50ms, 1s))
+    window.type_text("4\x1b[A {key}")
+
+    wait(900ms)
+    expect not has_printed(window, saving)
+    wait(500ms)
+    expect screen(window).contains(saving) == (sync > 1s)
+    expect window.wait_for_exit(59s) == status and not has_printed(window, "cleanup")
+    expect has_printed(window, unsaved) == (sync > 15s)
+
+    set_disk_fault(:ok)
+    _ = open_window("gentle 1", if sync > 15s { ["Picked up"] } else { ["moves 4"] })
   })
 }
 

@@ -23,7 +23,7 @@
 16. Taking back a restart gives exactly the carts, flowers and moves that I had before it.
 17. A restart in one jam is never taken back in another.
 18. Damage costs me no jam or best score seen by a window that I keep using.
-19. A slow disk never holds up a key for long.
+19. A slow disk never holds up a key for long, and quitting waits for my moves to be saved.
 
 ## Other rules
 - A received bunch goes to the back of the cart, and the next bunch moves up to the front.
@@ -57,4 +57,5 @@
 - A damaged book is renamed to book.damaged-1, or the next number that's free, and the screen says so until the game is quit, when that's printed too. A book that can't be read at all, or can't be renamed, is left alone, and counts as saving having failed.
 - A window that finds the book damaged, missing, or lacking a jam, a score, a later attempt or help that it has seen there, puts those back at its next key, other than one that quits. The later attempt and the better scores win. Only the window that sets a damaged book aside gives a warning. Moves that are still to be saved on quitting bring the rest back with them.
 - Once the game is on the screen, a key acts within about a quarter of a second, whatever the disk is slow at. It waits to read the book, and a move waits if the one before it isn't saved yet. Those waits share 200 ms, even over keys that come close together, though each move may always have 25 ms. After that play goes on, and the screen says that saving is behind until every move is saved.
+- Quitting by q or Ctrl-C waits up to a minute for saving. After a second the screen says "Saving the book. Press Ctrl-C to give up.", and takes no other command. Giving up, or the minute's end, prints that the book wasn't saved, and the exit status is the usual one for the key that quit. A signal, or closing the terminal, leaves saving five seconds, even during that wait.
 - If saving fails, the screen says so, and it's tried again at each play, every second and on quitting. Meanwhile the window remembers what was played. That try waits up to a second if another window keeps the book locked. If it fails, the reason is printed, and the exit status is the usual one.

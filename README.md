@@ -43,7 +43,7 @@ A jam is rated by its shortest solution: *gentle* up to 9 moves, *busy* up to 13
 
 Every jam that you play goes in the book, with your latest attempt and two best scores: the fewest moves alone, and the fewest with help. An attempt has had help once it has been shown a hint or "no way", and only a restart washes that out. Taking the restart back brings that help back, with any that was shown since. However you come back to an unfinished jam, it's as you left it, with every undo.
 
-The book is the file `book` in the folder that CARTS_HOME names, or else in `~/.local/share/flower-carts`. Each move is saved at once, and two windows can share it. A damaged book is renamed to `book.damaged-1`, or the next free number, and a new one begins. The screen says so, as it does while saving isn't working.
+The book is the file `book` in the folder that CARTS_HOME names, or else in `~/.local/share/flower-carts`. Each move is saved at once, and two windows can share it. A damaged book is renamed to `book.damaged-1`, or the next free number, and a new one begins. The screen says so, as it does while saving is behind or isn't working. A slow disk doesn't hold up the keys, and quitting waits up to a minute for it, unless you give up with Ctrl-C.
 
 If the book is damaged or missing, or has lost a jam or a score, each open window puts back what it has seen there at its next key. So **quit every window before you delete the book.**
 

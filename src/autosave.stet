@@ -39,6 +39,8 @@ pub locked port Store = Shelf {
   end_update,
   close,
   is_closed,
+  finish,
+  has_finished,
 }
 
 locked port Savers = cores.Crew<()>
@@ -46,12 +48,15 @@ locked port Savers = cores.Crew<()>
 // Plays that haven't been saved. Several of one jam make one entry, so they're counted too.
 type Batch { plays: Book = Book.new(), count: Size = 0 }
 
+// Play ends first, and then the saving of it.
+type Stage = open | closed | finished
+
 pub type Shelf {
   book: Book,  // what's saved, and what's still to be
   unsaved: Batch = Batch {},
   is_update_wanted: Bool = false,
   is_updating: Bool = false,
-  has_closed: Bool = false,
+  stage: Stage = :open,
   state: Condition = Condition {},
   patience_left: Duration = patience,
   waited_until: MonotonicTime? = none,
@@ -128,11 +133,18 @@ fn Shelf.end_update(edit self, take stored: Book, was_set_aside: Bool, saved_cou
 }
 
 fn Shelf.close(edit self) {
-  @has_closed = true
+  if @stage is :open { @stage = :closed }
   update_wanted.wake_all()
 }
 
-fn Shelf.is_closed(self) -> Bool { @has_closed }
+fn Shelf.is_closed(self) -> Bool { @stage is not :open }
+
+fn Shelf.finish(edit self) {
+  @stage = :finished
+  update_ended.wake_all()
+}
+
+fn Shelf.has_finished(self) -> Bool { @stage is :finished }
 
 // Waits to hear of what other windows have saved.
 pub fn look() {
@@ -164,32 +176,48 @@ pub fn keep_during<R: Copy + Owned>(file: BookFile, play: concurrent fn() -> R) 
         Store.close()
         outcome
       },
-      _ => tasks.cancel_when(
-        () => keep(file),
-        () => { _ = update_wanted.wait_until(() => Store.is_closed()) },
-      ),
+      // A signal ends `play`, but mustn't throw away a save that's under way.
+      _ => tasks.uncanceled(forever, () => keep(file)),
     )
   }
 }
 
-// Runs until it's canceled, and then saves what's left.
+// Call this once play is over. It returns false if saving hasn't ended within this time.
+pub fn finish(time: Duration) -> Bool {
+  Store.close()
+  update_ended.wait_until(time, () => Store.has_finished())
+}
+
+// Ends the program at once, since a call that's waiting for the disk can't always be called off.
+pub fn give_up(status: u8) -> never {
+  Log.line("carts: the book wasn't saved, because the disk was too slow")
+  report_damage()
+  tasks.quit(status)
+}
+
+// Runs until the store is closed, and then saves what's left.
 fn keep(take file: BookFile) {
   var failure: io.Error? = none
   loop {
     pause = if failure is none { forever } else { retry_interval }
-    _ = update_wanted.wait_until(pause, () => Store.wants_update())
-    if tasks.is_canceled() { break }
+    _ = update_wanted.wait_until(pause, () => Store.wants_update() or Store.is_closed())
+    if Store.is_closed() { break }
     failure = update(edit file)
   }
 
   is_owed = failure is not none and file.has_to_save(Store.batch().plays)
-  if is_owed or Store.wants_update() { failure = as_cleanup(() => update(edit file)) }
+  if is_owed or Store.wants_update() { failure = update(edit file) }
   if failure is some(reason) and file.has_to_save(Store.batch().plays) {
     Log.line("carts: the book wasn't saved: {reason}")
   }
 
-  // The last save may have found the damage, too late for the screen.
-  if file.was_set_aside {
+  report_damage()
+  Store.finish()
+}
+
+// The last save may have found the damage, too late for the screen.
+fn report_damage() {
+  if Store.condition().was_set_aside {
     Log.line("carts: the book was damaged, and has been set aside")
   }
 }

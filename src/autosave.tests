@@ -521,6 +521,47 @@ test "however it's quit, and whenever, it waits a minute for saving and no longe
   })
 }
 
+test "Ctrl-C gives up the wait at once, and no other key does" with scenarios {
+  on_machine(() => {
+    window = open_window("gentle 1")
+    press(window, "1v ", ["moves 1"])
+    wait(1s)
+
+    set_disk_fault(each(DiskFault.slow(20s), :stalled("carts/book")))
+    (key, status) = each(("q", 0), ("\x03", 130))
+    press(window, "u{key}", [saving])
+    window.type_text("qu \r\x1b")
+    expect window.wait_for_exit(1s) is none
+    window.type_text("\x03")
+    expect window.wait_for_exit(250ms) == status and has_printed(window, unsaved)
+  })
+}
+
+test "a signal gives saving five seconds, even during that wait" with scenarios {
+  on_machine(() => {
+    window = open_window("gentle 1")
+    sync = each(2s, 20s)
+    set_disk_fault(:slow(sync))
+    press(window, "1v ", ["moves 1"])
+    if each(true, false) { press(window, "q", [saving]) }
+    window.signal(each(:term, :hup))
+    expect window.wait_for_exit(5100ms) is some(status) and status != 0
+
+    set_disk_fault(:ok)
+    _ = open_window("gentle 1", [if sync < 5s { "moves 1" } else { "moves 0" }])
+  })
+}
+
+test "quitting doesn't wait for a save that fails, and prints the reason" with scenarios {
+  on_machine(() => {
+    window = open_window("gentle 1")
+    set_disk_fault(:full)
+    press(window, "1v ", [not_saved])
+    window.type_text("q")
+    expect window.wait_for_exit(250ms) == 0 and has_printed(window, "{unsaved}: ")
+  })
+}
+
 test "with no home folder either, it says from the start that nothing is saved" with scenarios {
   scenarios.run(main.main, autostart: false, () => quit(open_window("gentle 1", [not_saved])))
 }

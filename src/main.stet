@@ -13,6 +13,7 @@ import ./background { Desk, Work }
 import ./book { Book, JamName, name_of }
 import ./book_file { BookFile }
 import ./generator
+import ./quitting
 import ./rating { Rating }
 import ./view
 
@@ -55,19 +56,27 @@ fn run_view(take app: App) -> ui.Ending {
   })
 }
 
-// Takes over the terminal, runs the view until it ends, and then puts the terminal back.
-fn run_on_screen(app: App, file: BookFile) -> ui.Ending {
-  (ending, received) = terminal.full_screen(time_to_stop, screen => {
+table exit_status(ending: ui.Ending) -> u8 {
+  :quit        => 0
+  :interrupted => 130  // as a shell reports Ctrl-C
+}
+
+// Takes over the terminal, runs the view until it ends, waits for the book to be saved, and then
+// puts the terminal back. Returns the exit status.
+fn run_on_screen(app: App, file: BookFile) -> u8 {
+  (outcome, received) = terminal.full_screen(time_to_stop, screen => {
     with Store = Shelf.new(file.book) {
       autosave.keep_during(file, () => with ScreenIo = screen.io(), Work = Desk.new() {
-        tasks.cancel_when(() => run_view(app), background.do_jobs)
+        status = exit_status(tasks.cancel_when(() => run_view(app), background.do_jobs))
+        if not quitting.wait_for_saving() { autosave.give_up(status) }
+        status
       })
     }
   })
 
   // If a signal stopped the program, it exits by that signal once main has returned.
   if received is some(signal) { Signals.exit_with_signal(signal) }
-  ending
+  outcome
 }
 
 fn first_jam(options: Options, book: Book) -> JamName {
@@ -88,12 +97,5 @@ pub fn main() -> u8 {
 
   name = first_jam(options, file.book)
   app = App.new(file.book.puzzle_named(name) else generator.generate(name.0, name.1), file.book)
-  ending = run_on_screen(app, file) catch e {
-    return io.report(1, "carts: can't use the terminal: {e}")
-  }
-
-  match ending {
-    :quit => 0
-    :interrupted => 130  // as a shell reports Ctrl-C
-  }
+  run_on_screen(app, file) catch e { io.report(1, "carts: can't use the terminal: {e}") }
 }

@@ -475,6 +475,23 @@ test "a key that comes late in a slow save still looks at the book" with scenari
   })
 }
 
+test "a slow save doesn't keep back the help that it has read of" with scenarios {
+  on_machine(() => {
+    first = open_window("gentle 1")
+    press(first, "1v ", ["moves 1"])
+    wait(1s)
+
+    // The hint is saved while the first window waits for the lock, so it has missed that key.
+    second = open_window("", [picked_up])
+    set_disk_fault(:slow(400ms))
+    second.type_text("h")
+    wait(100ms)
+    first.type_text("u")
+    wait(1s)
+    press(first, short_way, ["You had help."])
+  })
+}
+
 const saving = "Saving the book. Press Ctrl-C to give up."
 
 test "quitting on a slow disk waits for the moves to be saved, and says so" with scenarios {

@@ -4,7 +4,7 @@ import exec
 import io
 import net
 import extra/tui
-import ./window { expect_silence, interrupt, run_program, shows, wait_for }
+import ./window { expect_silence, interrupt, run_program, shows, wait_for, with_arrows }
 
 // Runs the program with an empty book.
 fn run<E>(
@@ -39,11 +39,7 @@ fn reach_long_position(terminal: net.Conn, edit screen: tui.Pane) {
   wait_for(terminal, edit screen, "Jam 30 · gridlock · shortest 18")
   var keys = "1> 5< 5> 8< 8< 1< 6>> 8> 2vv 1> 8> 1<< 5< 5> 1> "
   keys.add("2^ 5< 1< 8< 8< 1> 8>> 2v 1< 8< 5> 5< 3< 8> 4< ")
-  for (sign, arrow) in [("^", "A"), ("v", "B"), (">", "C"), ("<", "D")] {
-    keys = keys.replace(sign, "\x1b[{arrow}")
-  }
-
-  terminal.add(keys.bytes)
+  terminal.add(with_arrows(keys).bytes)
   wait_for(terminal, edit screen, "moves 30")
 }
 

@@ -5,7 +5,7 @@ import net
 import settings
 import tasks
 import extra/tui
-import ./window { interrupt, run_command, shows, wait_for }
+import ./window { interrupt, run_command, shows, wait_for, with_arrows }
 
 // A key may wait for 200 ms, and strace and the other scripts add to that. src/autosave.tests has
 // the exact limit.
@@ -25,12 +25,12 @@ fn on_usual_disk() -> exec.Command {
   "{program} gentle 1"
 }
 
-fn begin_book() {
+fn begin_book(keys: Str, text: Str) {
   io.remove_tree("carts")
   _ = run_command(on_usual_disk(), time_to_end: 10s, play: (terminal, edit screen) => {
     wait_for(terminal, edit screen, "moves 0")
-    terminal.add("1\x1b[B u".bytes)
-    wait_for(terminal, edit screen, "Took back a move.")
+    terminal.add(with_arrows(keys).bytes)
+    wait_for(terminal, edit screen, text)
   })
 }
 
@@ -64,6 +64,23 @@ fn quit_after_four_moves(terminal: net.Conn, edit screen: tui.Pane) {
   wait_for(terminal, edit screen, "Saving the book. Press Ctrl-C to give up.")
 }
 
+// The book takes longer to read than a key may wait, and each key comes long after the hint.
+fn share_help_with_slow_window(terminal: net.Conn, edit screen: tui.Pane) {
+  wait_for(terminal, edit screen, "Picked up", patience: 30s)
+  _ = tasks.sleep(2s)
+  _ = run_command(on_usual_disk(), time_to_end: 10s, play: (other, edit its_screen) => {
+    wait_for(other, edit its_screen, "Picked up")
+    other.add("h".bytes)
+    wait_for(other, edit its_screen, "Hint:")
+  })
+
+  _ = tasks.sleep(2s)
+  interrupt(terminal, edit screen, "u", "Took back the restart.", about_a_quarter_second)
+  the_rest = "3^ ^4^ 5>>>1vv2<<<4^^^"
+  terminal.add(with_arrows(the_rest).bytes)
+  wait_for(terminal, edit screen, "You had help.")
+}
+
 fn main() {
   probe = exec.run("strace -f -qq -o /dev/null true").output_if_ok() catch _ { none }
   if probe is none {
@@ -72,10 +89,13 @@ fn main() {
   }
 
   for (calls, delay) in [("/^rename", 1s), ("/^openat", 100ms), ("/^openat", 200ms)] {
-    begin_book()
+    begin_book("1v u", "Took back a move.")
     _ = run_command(delaying(calls, delay), make_four_moves, time_to_end: 30s)
     expect_saved(moves: 4)
   }
+
+  begin_book("1v r", "Restarted.")
+  _ = run_command(delaying("/^openat", 300ms), share_help_with_slow_window, time_to_end: 60s)
 
   io.remove_tree("carts")
   _ = run_command(delaying("fsync", 3s), quit_after_four_moves, last_key: "", time_to_end: 60s)

@@ -9,6 +9,11 @@ import extra/tui
 // How long a key may take to act during a wait.
 const promptly = 250ms
 
+// The keys as a terminal sends them, where < > ^ and v are the arrows.
+pub fn with_arrows(keys: Str) -> Text {
+  keys.replace("^", "\x1b[A").replace("v", "\x1b[B").replace(">", "\x1b[C").replace("<", "\x1b[D")
+}
+
 // A message may be wrapped over several lines.
 pub fn shows(screen: tui.Pane, text: Str) -> Bool {
   screen.frame(0).text().words().list().join(" ").contains(text)

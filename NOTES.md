@@ -57,5 +57,6 @@
 - A damaged book is renamed to book.damaged-1, or the next number that's free, and the screen says so until the game is quit, when that's printed too. A book that can't be read at all, or can't be renamed, is left alone, and counts as saving having failed.
 - A window that finds the book damaged, missing, or lacking a jam, a score, a later attempt or help that it has seen there, puts those back at its next key, other than one that quits. The later attempt and the better scores win. Only the window that sets a damaged book aside gives a warning. Moves that are still to be saved on quitting bring the rest back with them.
 - Once the game is on the screen, a key acts within about a quarter of a second, whatever the disk is slow at. It waits to read the book, and a move waits if the one before it isn't saved yet. Those waits share 200 ms, even over keys that come close together, though each move may always have 25 ms. After that play goes on, and the screen says that saving is behind until every move is saved.
+- If reading the book takes longer than a key may wait, the key acts on the last reading. While that's so, the window reads the book between keys too, which mends nothing.
 - Quitting by q or Ctrl-C waits up to a minute for saving. After a second the screen says "Saving the book. Press Ctrl-C to give up.", and takes no other command. Giving up, or the minute's end, prints that the book wasn't saved, and the exit status is the usual one for the key that quit. A signal, or closing the terminal, leaves saving five seconds, even during that wait.
 - If saving fails, the screen says so, and it's tried again at each play, every second and on quitting. Meanwhile the window remembers what was played. That try waits up to a second if another window keeps the book locked. If it fails, the reason is printed, and the exit status is the usual one.

@@ -36,6 +36,7 @@ pub locked port Store = Shelf {
   wants_update,
   batch,
   begin_update,
+  see,
   end_update,
   close,
   is_closed,
@@ -111,13 +112,18 @@ fn Shelf.begin_update(edit self) -> Batch {
   @unsaved
 }
 
+fn Shelf.see(edit self, take stored: Book, was_set_aside: Bool) {
+  stored.add_all(@unsaved.plays)
+  @book = stored
+  if replace(edit @state.was_set_aside, was_set_aside) != was_set_aside {
+    background.news.wake_all()
+  }
+}
+
 // `saved_count` is how many plays the update saved, or none if it failed.
-fn Shelf.end_update(edit self, take stored: Book, was_set_aside: Bool, saved_count: Size?) {
+fn Shelf.end_update(edit self, saved_count: Size?) {
   @unsaved.count -= saved_count else 0
   if @unsaved.count == 0 { @unsaved = Batch {} }
-
-  stored.add_all(@unsaved.plays)
-  (@book, @is_updating) = (stored, false)
 
   saving: Saving = if saved_count is none {
     :failing
@@ -127,8 +133,8 @@ fn Shelf.end_update(edit self, take stored: Book, was_set_aside: Bool, saved_cou
     :keeping_up
   }
 
-  state = Condition { saving, was_set_aside }
-  if replace(edit @state, state) != state { background.news.wake_all() }
+  if replace(edit @state.saving, saving) != saving { background.news.wake_all() }
+  @is_updating = false
   update_ended.wake_all()
 }
 
@@ -197,12 +203,21 @@ pub fn give_up(status: u8) -> never {
 
 // Runs until the store is closed, and then saves what's left.
 fn keep(take file: BookFile) {
-  var failure: io.Error? = none
+  var failure: io.Error? = none, pause = forever
   loop {
-    pause = if failure is none { forever } else { retry_interval }
-    _ = update_wanted.wait_until(pause, () => Store.wants_update() or Store.is_closed())
+    is_wanted = update_wanted.wait_until(pause, () => Store.wants_update() or Store.is_closed())
     if Store.is_closed() { break }
-    failure = update(edit file)
+
+    began = Clock.monotonic()
+    if is_wanted or failure is not none {
+      failure = update(edit file)
+    } else {
+      read_ahead(edit file)
+    }
+
+    // While the disk is too slow for a key to wait for, the book is read between keys too.
+    is_slow = Clock.monotonic() - began >= patience
+    pause = if failure is not none { retry_interval } else if is_slow { patience } else { forever }
   }
 
   is_owed = failure is not none and file.has_to_save(Store.batch().plays)
@@ -225,11 +240,28 @@ fn report_damage() {
 // Returns the failure, if there is one.
 fn update(edit file: BookFile) -> io.Error? {
   batch = Store.begin_update()
-  file.update(batch.plays) catch failure {
-    Store.end_update(file.book, file.was_set_aside, none)
+  file.update(batch.plays, before_saving: pass_on) catch failure {
+    pass_on(file)
+    Store.end_update(none)
     return failure
   }
 
-  Store.end_update(file.book, file.was_set_aside, batch.count)
+  pass_on(file)
+  Store.end_update(batch.count)
   none
 }
+
+// Reads the book and mends nothing. It gives way to an update, which will meet any trouble again.
+fn read_ahead(edit file: BookFile) {
+  file = tasks.cancel_on_wake(update_wanted, () => cores.without_blocking(() => {
+    var later = copy file
+    _ = later.read()
+    later
+  })) catch _ {
+    return
+  }
+
+  pass_on(file)
+}
+
+fn pass_on(file: BookFile) { Store.see(file.book, file.was_set_aside) }

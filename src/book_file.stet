@@ -43,7 +43,8 @@ pub fn BookFile.read(edit self) -> Bool {
 }
 
 // Reads the book, sets it aside if it's damaged, puts back what it has lost, and adds these plays.
-pub fn BookFile.update(edit self, plays: Book) {
+// Saving may be slow, so `before_saving` is told what has been read.
+pub fn BookFile.update(edit self, plays: Book, before_saving: fn(BookFile) = tell_nobody) {
   // Only a book that has just been read whole, under the lock, is replaced.
   claim before io.save(_, _) { last BookFile.read returned true and io.lock returned _ }
   claim never uses files except [files.read, io.make_folders, io.lock, io.rename_new, io.save]
@@ -60,12 +61,15 @@ pub fn BookFile.update(edit self, plays: Book) {
 
   if not @has_to_save(plays) { return }
 
+  before_saving(self)
   var book = copy @book
   book.add_all(plays)
   contents = book_format.encode(book)
   io.save("{folder}/book", contents)
   (@book, @has_lost, @contents) = (book, false, contents)
 }
+
+pub fn tell_nobody(_file: BookFile) {}
 
 pub fn BookFile.has_to_save(self, plays: Book) -> Bool { @has_lost or not plays.entries.is_empty() }
 

@@ -1,8 +1,7 @@
 # Notes
 
 ## Open questions about the spec
-- **Does help that's shown after a restart count once the restart is taken back?** Yes, even if r was pressed again in between, since otherwise r, h and u would be a free hint. If the jam had been cleared, its victory then says "You had help.", but no score changes.
-- **Can a restart still be taken back after leaving the jam, or quitting?** Yes, since it lasts "until my next move in that jam", and a jam comes back with every undo. The screen then says "Picked up where you left off.", and doesn't mention it.
+- **Should quitting wait while another window is saving slowly?** It doesn't. A lock that's kept for over a second counts as a failed save, as it did before, since a slow window can't be told from a suspended one. So if two windows play on a very slow disk, quitting one during the other's save loses its unsaved moves, and says so.
 
 ## Rules that must always hold
 1. Carts never overlap, and never pass through each other.
@@ -39,6 +38,8 @@
 - Work that was called off never shows its result, and stops using the processor. The next h searches afresh.
 - A restart that throws away a move says "Restarted. Press u to take that back." Until the next move in that jam, undo takes it back, with no cart chosen or rolling, and says "Took back the restart." If a cart is rolling, undo only puts that back. A move makes the restart final, even if it's undone.
 - Another restart before that move leaves the first to be taken back, and says so again. Any other restart at move 0 leaves nothing to take back, and has a fresh jam's message.
+- A restart can still be taken back after leaving the jam, or quitting. The screen then says "Picked up where you left off.", and doesn't mention it.
+- Help that's shown after a restart counts once that's taken back, even if r was pressed again in between. If the jam had been cleared, its victory then says "You had help."
 - Taking back the restart of a cleared jam shows its victory, which is no new best and changes no score.
 - A new jam can't be undone once it has appeared, but the old one is in the book if it was played.
 - The first jam is made before the game takes over the terminal, so Ctrl-C ends that wait as it would any command, and other keys, even q, are typed ahead for that jam.

@@ -47,6 +47,12 @@ The book is the file `book` in the folder that CARTS_HOME names, or else in `~/.
 
 If the book is damaged or missing, or has lost a jam or a score, each open window puts back what it has seen there at its next key. So **quit every window before you delete the book.**
 
+The book has these limits:
+- The attempt played last replaces a longer one, even from a forgotten window, or after the book couldn't be read.
+- A window that's suspended during a save keeps the others from saving until it's resumed.
+- An older version of the game sets a newer book aside as damaged.
+- A window only knows of another's help once that has been saved and read, which takes a while on a slow disk.
+
 ## What's proved
 
 For every jam and every move (src/geometry.stet, src/trading.stet, src/jam.stet and src/game.stet):
@@ -78,7 +84,7 @@ For the book that a window holds (src/entry.stet, src/book.stet, src/bookkeeper.
 - Showing a hint or "no way" marks the attempt as helped, and no command but a restart removes the mark. No other answer to a search counts as help, or changes the book.
 - Taking a restart back keeps that mark, whether it was made before the restart or since. It changes no score, and is no new best.
 - Each move, undo or restart that changes the game is written in the book as the jam's latest attempt, along with any restart that can still be taken back. So is each hint or "no way".
-- A restart at move 0 of an attempt that has had no help leaves the attempt and the book just as they were. So does any command but a restart, unless it changes the game.
+- A restart at move 0 of an attempt that has had no help leaves the attempt and the book just as they were.
 - Adding plays to a book removes no jam, and makes no score worse. Of two attempts it keeps the one with the later time. The exception is an entry that has other carts under the same rating and number, which this version never makes: that's replaced.
 - Opening a jam gives the book's unfinished attempt, with its moves and help, or else a fresh one. No cart is chosen or rolling, and no hint shows. The same moves always give the same carts, flowers and undo (src/game.stet).
 - A restart in one jam is never taken back in another.
@@ -108,8 +114,9 @@ Taking a restart back plays its moves again by those rules, and the program pani
 - That making a jam finishes. It tries random jams until one fits, which for a gridlock can take a few seconds.
 - That a hint or a new jam is drawn before any key can act on it (src/view.tests).
 - That the work goes on in the background (src/background.stet), that keys act within a quarter of a second meanwhile, and that work which is called off stops using the processor. test/run.stet tries those in the built program, with quitting, resizing and Ctrl-L. Ctrl-Z during a wait has only been tried by hand.
-- That what's in a window's book reaches the disk and reads back the same, and that a kill loses at most the last move, or a hint that was shown in the few milliseconds before it. So are sharing the book between windows, setting a damaged one aside, and carrying on when saving fails. src/autosave.tests runs the whole program on a simulated machine, with kills, power cuts and a failing disk.
+- That what's in a window's book reaches the disk and reads back the same, and that a kill loses at most the last move, or a hint that was shown in the few milliseconds before it. So are sharing the book between windows, setting a damaged one aside, putting back what it has lost, and carrying on when saving fails. src/autosave.tests runs the whole program on a simulated machine, with kills, power cuts and a failing disk.
 - That a restart washes help out, and that help from another window counts just as a window's own does. src/app.tests tries every run of five moves, undos, restarts, hints and reopenings both ways.
+- That keys act within about a quarter of a second on a slow disk, and that quitting waits for saving. src/autosave.tests has slow syncs and a disk that hangs, and test/slow_disk.stet delays the built program's renames, opens and syncs with strace. That script is skipped where strace doesn't run.
 - That a book from the previous version still opens.
 - That a jam in the book opens within a second, and that keys act within a quarter of a second with 2,000 jams (test/quick_book.stet).
 - Which key gives which command, which cart Tab chooses, which rating and number n, + and - ask for, and which jam the game starts with.

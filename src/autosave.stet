@@ -171,7 +171,7 @@ fn wait_briefly(at_least: Duration, is_done: nonblocking fn() -> Bool) {
 }
 
 // Keeps the book while `play` runs. That takes a thread, since even under `cores.without_blocking`
-// a rename holds up every task on its own.
+// a rename holds up the other tasks.
 pub fn keep_during<R: Copy + Owned>(file: BookFile, play: concurrent fn() -> R) -> R {
   with Savers = cores.Crew<()>.new(max_threads: 1) {
     cores.with_threads(

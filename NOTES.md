@@ -1,8 +1,5 @@
 # Notes
 
-## Open questions about the spec
-- **Should quitting wait while another window is saving slowly?** It doesn't. A lock that's kept for over a second counts as a failed save, as it did before, since a slow window can't be told from a suspended one. So if two windows play on a very slow disk, quitting one during the other's save loses its unsaved moves, and says so.
-
 ## Rules that must always hold
 1. Carts never overlap, and never pass through each other.
 2. Flowers are never lost, and none appear from nowhere.
@@ -22,7 +19,7 @@
 16. Taking back a restart gives exactly the carts, flowers and moves that I had before it.
 17. A restart in one jam is never taken back in another.
 18. Damage costs me no jam or best score seen by a window that I keep using.
-19. A slow disk never holds up a key for long, and quitting waits for my moves to be saved.
+19. A slow disk never holds up a key for long, and quitting waits for my moves to be saved. The exception is a lock that another window keeps for over a second, which counts as a failed save even on quitting.
 
 ## Other rules
 - A received bunch goes to the back of the cart, and the next bunch moves up to the front.

@@ -49,6 +49,7 @@ If the book is damaged or missing, or has lost a jam or a score, each open windo
 
 The book has these limits:
 - The attempt played last replaces a longer one, even from a forgotten window, or after the book couldn't be read.
+- If another window keeps the book locked for over a second, that counts as a failed save, even on quitting. So on a very slow disk, quitting one window during another's save loses its unsaved moves, and the game says so.
 - A window that's suspended during a save keeps the others from saving until it's resumed.
 - An older version of the game sets a newer book aside as damaged.
 - A window only knows of another's help once that has been saved and read, which takes a while on a slow disk.

@@ -343,8 +343,13 @@ test "a window puts back what's missing from the book that another has begun" wi
 test "any key puts a missing book back, unless it quits" with scenarios {
   on_machine(() => {
     window = open_window("gentle 1")
-    (earlier, keys, is_put_back) =
-      each(("", "q", false), ("", "\x03", false), ("", "xq", true), ("?", "qq", true))
+    (earlier, keys, is_put_back) = each(
+      ("", "q", false),
+      ("", "\x03", false),
+      ("", "\x11q", false),
+      ("", "xq", true),
+      ("?", "qq", true),
+    )
     press(window, "1v {earlier}", ["moves 1"])
     wait(1s)
 
@@ -609,5 +614,128 @@ test "no kill, power cut or disk fault during play costs what was saved before" 
     later = open_window("gentle 1")
     press(later, "b", ["gentle 1 shortest 8 alone 8 with help -"])
     expect not screen(later).contains("damaged")
+  })
+}
+
+test "Page Up, Page Down, Home and End move the choice in the book" with scenarios {
+  on_machine(() => {
+    window = open_window("gentle 1")
+    for next in 2..=4 {
+      press(window, "h", ["Hint:"])
+      press(window, "n", ["Jam {next}"])
+    }
+
+    press(window, "b", ["0 jams cleared · 0 cleared alone in their shortest", "▶ gentle 3"])
+    for (key, number) in [("\x1b[6~", 1), ("\x1b[5~", 3), ("\x1b[F", 1), ("\x1b[H", 3)] {
+      press(window, key, ["▶ gentle {number}"])
+    }
+  })
+}
+
+test "the open book keeps its lines, but Enter opens a jam as it is now" with scenarios {
+  on_machine(() => {
+    first = open_window("gentle 1")
+    press(first, "1v b", ["at move 1"])
+    wait(1s)
+
+    second = open_window("gentle 1")
+    press(second, "3^ ^", ["moves 3"])
+    quit(second)
+
+    press(first, "v", [])
+    wait(1s)
+    expect screen(first).contains("gentle 1 shortest 8 alone - with help - at move 1")
+    press(first, "\r", ["moves 3", picked_up])
+  })
+}
+
+test "two windows that each begin a jam afresh don't share help" with scenarios {
+  on_machine(() => {
+    (first, second) = (open_window("gentle 1"), open_window("gentle 1"))
+    press(second, "h", ["Hint:"])
+    wait(1s)
+    press(first, short_way, ["You did it alone. A new best!"])
+    wait(1s)
+    press(second, short_way, ["You had help. A new best!"])
+    press(second, "b", ["alone 8 with help 8"])
+  })
+}
+
+test "help in another window doesn't change a victory that's on the screen" with scenarios {
+  on_machine(() => {
+    first = open_window("gentle 1")
+    press(first, opening, ["moves 3"])
+    wait(1s)
+
+    second = open_window("gentle 1", [picked_up])
+    press(first, the_rest, ["You did it alone. A new best!"])
+    press(second, "h", ["Hint:"])
+    wait(1s)
+    press(first, "b", ["alone 8 with help - at move 3"])
+    press(first, "b", ["You did it alone. A new best!"])
+    press(first, "u4^^^", ["You had help. A new best!"])
+  })
+}
+
+test "a move in another window doesn't make this one's restart final" with scenarios {
+  on_machine(() => {
+    first = open_window("gentle 1")
+    press(first, "{opening}r", ["Restarted."])
+    wait(1s)
+
+    second = open_window("gentle 1", [picked_up])
+    press(second, "4^ ", ["moves 1"])
+    quit(second)
+
+    press(first, "u", ["Took back the restart.", "moves 3"])
+    press(first, "b", ["gentle 1 shortest 8 alone - with help - at move 3"])
+  })
+}
+
+test "damage that's found at the start is printed on quitting, and begins no book" with scenarios {
+  on_machine(() => {
+    write_file("carts/book", "spoilt")
+    write_file("carts/book.damaged-1", "older")
+    window = open_window("gentle 1")
+    press(window, "", ["The book was damaged and has been set aside."])
+    quit(window)
+
+    expect has_printed(window, "carts: the book was damaged, and has been set aside")
+    expect read_file_bytes("carts/book.damaged-1") == "older".bytes
+    expect read_file_bytes("carts/book.damaged-2") == "spoilt".bytes
+    expect read_file_bytes("carts/book") is none
+  })
+}
+
+test "once the last jam is cleared, the game starts with number 0" with scenarios {
+  on_machine(() => {
+    window = open_window("gentle 4294967295")
+    var moves = 0
+    while not screen(window).contains("Every order delivered") {
+      moves += 1
+      press(window, "h", ["Hint:"])
+      press(window, "h", ["moves {moves}"])
+    }
+
+    quit(window)
+    _ = open_window("", ["Jam 0 · gentle", "moves 0"])
+  })
+}
+
+test "quitting counts a lock that's kept for over a second as a failed save" with scenarios {
+  on_machine(() => {
+    first = open_window("gentle 1")
+    press(first, "1v ", ["moves 1"])
+    quit(first)
+
+    main_host().run_function(() => {
+      _lock = io.lock("carts/") catch _ { panic("it's still locked") }
+      second = open_window("gentle 1", ["moves 1"])
+      second.type_text("3\x1b[A q")
+      expect second.wait_for_exit(2250ms) == 0
+      expect has_printed(second, "{unsaved}: ") and has_printed(second, "it's busy")
+    })
+
+    _ = open_window("gentle 1", ["moves 1"])
   })
 }

@@ -5,10 +5,7 @@ import tasks
 import ./background
 import ./book { Book }
 import ./book_file { BookFile }
-
-// The longest that the game lags behind the keys for the disk's sake. Waiting uses this up, and it
-// comes back at the same rate, so the waits of keys that come close together don't add up.
-const patience = 200ms
+import ./patience { KeyWaits, longest_wait }
 
 // A play may always wait this long, since not even a held key comes as often.
 const time_between_keys = 25ms
@@ -31,8 +28,6 @@ pub locked port Store = Shelf {
   is_busy,
   holds_up_play,
   fall_behind,
-  patience_at,
-  count_wait,
   wants_update,
   batch,
   begin_update,
@@ -59,8 +54,6 @@ pub type Shelf {
   is_updating: Bool = false,
   stage: Stage = :open,
   state: Condition = Condition {},
-  patience_left: Duration = patience,
-  waited_until: MonotonicTime? = none,
 }
 
 pub fn Shelf.new(take book: Book) -> Shelf { Shelf { book } }
@@ -93,14 +86,6 @@ fn Shelf.holds_up_play(self) -> Bool { @unsaved.count > 1 and @state.saving is :
 
 fn Shelf.fall_behind(edit self) {
   if @holds_up_play() { @state.saving = :behind }
-}
-
-fn Shelf.patience_at(self, now: MonotonicTime) -> Duration {
-  min(@patience_left + (now - (@waited_until else now)), patience)
-}
-
-fn Shelf.count_wait(edit self, began: MonotonicTime, ended: MonotonicTime) {
-  (@patience_left, @waited_until) = (max(@patience_at(began) - (ended - began), 0ms), ended)
 }
 
 fn Shelf.wants_update(self) -> Bool { @is_update_wanted }
@@ -166,8 +151,8 @@ pub fn save(play: Book) {
 
 fn wait_briefly(at_least: Duration, is_done: nonblocking fn() -> Bool) {
   began = Clock.monotonic()
-  _ = update_ended.wait_until(max(Store.patience_at(began), at_least), is_done)
-  Store.count_wait(began, Clock.monotonic())
+  _ = update_ended.wait_until(max(KeyWaits.left_at(began), at_least), is_done)
+  KeyWaits.spend(began, Clock.monotonic())
 }
 
 // Keeps the book while `play` runs. That takes a thread, since even under `cores.without_blocking`
@@ -216,8 +201,14 @@ fn keep(take file: BookFile) {
     }
 
     // While the disk is too slow for a key to wait for, the book is read between keys too.
-    is_slow = Clock.monotonic() - began >= patience
-    pause = if failure is not none { retry_interval } else if is_slow { patience } else { forever }
+    is_slow = Clock.monotonic() - began >= longest_wait
+    pause = if failure is not none {
+      retry_interval
+    } else if is_slow {
+      longest_wait
+    } else {
+      forever
+    }
   }
 
   is_owed = failure is not none and file.has_to_save(Store.batch().plays)

@@ -13,6 +13,7 @@ import ./background { Desk, Work }
 import ./book { Book, JamName, name_of }
 import ./book_file { BookFile }
 import ./generator
+import ./patience { KeyWaits, Patience }
 import ./quitting
 import ./rating { Rating }
 import ./view
@@ -66,11 +67,14 @@ table exit_status(ending: ui.Ending) -> u8 {
 fn run_on_screen(app: App, file: BookFile) -> u8 {
   (outcome, received) = terminal.full_screen(time_to_stop, screen => {
     with Store = Shelf.new(file.book) {
-      autosave.keep_during(file, () => with ScreenIo = screen.io(), Work = Desk.new() {
-        status = exit_status(tasks.cancel_when(() => run_view(app), background.do_jobs))
-        if not quitting.wait_for_saving() { autosave.give_up(status) }
-        status
-      })
+      autosave.keep_during(
+        file,
+        () => with ScreenIo = screen.io(), Work = Desk.new(), KeyWaits = Patience.new() {
+          status = exit_status(tasks.cancel_when(() => run_view(app), background.do_jobs))
+          if not quitting.wait_for_saving() { autosave.give_up(status) }
+          status
+        },
+      )
     }
   })
 

@@ -2,10 +2,10 @@
 import cores
 import io
 import tasks
-import ./background
 import ./book { Book }
 import ./book_file { BookFile }
 import ./patience { KeyWaits, longest_wait }
+import ./shelf { Store }
 
 // A play may always wait this long, since not even a held key comes as often.
 const time_between_keys = 25ms
@@ -15,23 +15,11 @@ const retry_interval = 1s
 const update_wanted = tasks.Notify.new()
 const update_ended = tasks.Notify.new()
 
-pub type Saving = keeping_up | behind | failing
-
-// What the player has to be told about the book.
-pub data Condition { saving: Saving = :keeping_up, was_set_aside: Bool = false }
-
-pub locked port Store = Shelf {
-  current,
-  condition,
-  add,
-  ask_to_look,
-  is_busy,
-  holds_up_play,
-  fall_behind,
-  wants_update,
-  batch,
+pub locked port Saver = Handshake {
+  ask_for_update,
+  is_update_wanted,
+  is_idle,
   begin_update,
-  see,
   end_update,
   close,
   is_closed,
@@ -41,110 +29,62 @@ pub locked port Store = Shelf {
 
 locked port Savers = cores.Crew<()>
 
-// Plays that haven't been saved. Several of one jam make one entry, so they're counted too.
-type Batch { plays: Book = Book.new(), count: Size = 0 }
-
 // Play ends first, and then the saving of it.
 type Stage = open | closed | finished
 
-pub type Shelf {
-  book: Book,  // what's saved, and what's still to be
-  unsaved: Batch = Batch {},
+// What the view has asked of the saving thread, and whether that's at work.
+pub type Handshake {
   is_update_wanted: Bool = false,
   is_updating: Bool = false,
   stage: Stage = :open,
-  state: Condition = Condition {},
 }
 
-pub fn Shelf.new(take book: Book) -> Shelf { Shelf { book } }
+pub fn Handshake.new() -> Handshake { Handshake {} }
 
-pub fn Shelf.current(self) -> Book { @book }
-
-pub fn Shelf.condition(self) -> Condition { @state }
-
-fn Shelf.add(edit self, play: Book) {
-  @book.add_all(play)
-  @unsaved.plays.add_all(play)
-  @unsaved.count += 1
+// Returns false if this update has to wait for an earlier one.
+fn Handshake.ask_for_update(edit self) -> Bool {
+  was_idle = @is_idle()
   @is_update_wanted = true
   update_wanted.wake_all()
+  was_idle
 }
 
-// Returns false if the look isn't worth waiting for, since it has to follow another update.
-fn Shelf.ask_to_look(edit self) -> Bool {
-  if @state.saving is :failing { return false }
-  was_busy = @is_busy()
-  @is_update_wanted = true
-  update_wanted.wake_all()
-  not was_busy
-}
+fn Handshake.is_update_wanted(self) -> Bool { @is_update_wanted }
 
-fn Shelf.is_busy(self) -> Bool { @is_update_wanted or @is_updating }
+fn Handshake.is_idle(self) -> Bool { not @is_update_wanted and not @is_updating }
 
-// A kill may lose one play, but no more unless the screen warns of it.
-fn Shelf.holds_up_play(self) -> Bool { @unsaved.count > 1 and @state.saving is :keeping_up }
+fn Handshake.begin_update(edit self) { (@is_update_wanted, @is_updating) = (false, true) }
 
-fn Shelf.fall_behind(edit self) {
-  if @holds_up_play() { @state.saving = :behind }
-}
-
-fn Shelf.wants_update(self) -> Bool { @is_update_wanted }
-
-fn Shelf.batch(self) -> Batch { @unsaved }
-
-fn Shelf.begin_update(edit self) -> Batch {
-  (@is_update_wanted, @is_updating) = (false, true)
-  @unsaved
-}
-
-fn Shelf.see(edit self, take stored: Book, was_set_aside: Bool) {
-  stored.add_all(@unsaved.plays)
-  @book = stored
-  if replace(edit @state.was_set_aside, was_set_aside) != was_set_aside {
-    background.news.wake_all()
-  }
-}
-
-// `saved_count` is how many plays the update saved, or none if it failed.
-fn Shelf.end_update(edit self, saved_count: Size?) {
-  @unsaved.count -= saved_count else 0
-  if @unsaved.count == 0 { @unsaved = Batch {} }
-
-  saving: Saving = if saved_count is none {
-    :failing
-  } else if @unsaved.count > 0 and @state.saving is not :keeping_up {
-    :behind
-  } else {
-    :keeping_up
-  }
-
-  if replace(edit @state.saving, saving) != saving { background.news.wake_all() }
+fn Handshake.end_update(edit self) {
   @is_updating = false
   update_ended.wake_all()
 }
 
-fn Shelf.close(edit self) {
+fn Handshake.close(edit self) {
   if @stage is :open { @stage = :closed }
   update_wanted.wake_all()
 }
 
-fn Shelf.is_closed(self) -> Bool { @stage is not :open }
+fn Handshake.is_closed(self) -> Bool { @stage is not :open }
 
-fn Shelf.finish(edit self) {
+fn Handshake.finish(edit self) {
   @stage = :finished
   update_ended.wake_all()
 }
 
-fn Shelf.has_finished(self) -> Bool { @stage is :finished }
+fn Handshake.has_finished(self) -> Bool { @stage is :finished }
 
-// Waits to hear of what other windows have saved.
-pub fn look() {
-  if Store.ask_to_look() { wait_briefly(0ms, () => not Store.is_busy()) }
+// Asks for what other windows have saved, and waits for it unless an earlier update is in the way.
+// While saving fails, the thread's own retries do that.
+pub fn refresh() {
+  if Store.condition().saving is :failing { return }
+  if Saver.ask_for_update() { wait_briefly(0ms, () => Saver.is_idle()) }
 }
 
 // Returns at once, unless the play before this one hasn't been saved yet.
 pub fn save(play: Book) {
-  Store.add(play)
+  Store.add_play(play)
+  _ = Saver.ask_for_update()
   wait_briefly(time_between_keys, () => not Store.holds_up_play())
   Store.fall_behind()
 }
@@ -164,7 +104,7 @@ pub fn keep_during<R: Copy + Owned>(file: BookFile, play: concurrent fn() -> R) 
       () => {
         if not Savers.start(()) { panic("there's no thread to save the book on") }
         outcome = play()
-        Store.close()
+        Saver.close()
         outcome
       },
       // A signal ends `play`, but mustn't throw away a save that's under way.
@@ -175,8 +115,8 @@ pub fn keep_during<R: Copy + Owned>(file: BookFile, play: concurrent fn() -> R) 
 
 // Call this once play is over. It returns false if saving hasn't ended within this time.
 pub fn finish(time: Duration) -> Bool {
-  Store.close()
-  update_ended.wait_until(time, () => Store.has_finished())
+  Saver.close()
+  update_ended.wait_until(time, () => Saver.has_finished())
 }
 
 // Ends the program at once, since a call that's waiting for the disk can't always be called off.
@@ -190,14 +130,14 @@ pub fn give_up(status: u8) -> never {
 fn keep(take file: BookFile) {
   var failure: io.Error? = none, pause = forever
   loop {
-    is_wanted = update_wanted.wait_until(pause, () => Store.wants_update() or Store.is_closed())
-    if Store.is_closed() { break }
+    is_wanted = update_wanted.wait_until(pause, () => Saver.is_update_wanted() or Saver.is_closed())
+    if Saver.is_closed() { break }
 
     began = Clock.monotonic()
     if is_wanted or failure is not none {
       failure = update(edit file)
     } else {
-      read_ahead(edit file)
+      read_between_keys(edit file)
     }
 
     // While the disk is too slow for a key to wait for, the book is read between keys too.
@@ -211,14 +151,14 @@ fn keep(take file: BookFile) {
     }
   }
 
-  is_owed = failure is not none and file.has_to_save(Store.batch().plays)
-  if is_owed or Store.wants_update() { failure = update(edit file) }
-  if failure is some(reason) and file.has_to_save(Store.batch().plays) {
+  is_owed = failure is not none and file.has_to_save(Store.unsaved().plays)
+  if is_owed or Saver.is_update_wanted() { failure = update(edit file) }
+  if failure is some(reason) and file.has_to_save(Store.unsaved().plays) {
     Log.line("carts: the book wasn't saved: {reason}")
   }
 
   report_damage()
-  Store.finish()
+  Saver.finish()
 }
 
 // The last save may have found the damage, too late for the screen.
@@ -228,22 +168,21 @@ fn report_damage() {
   }
 }
 
-// Returns the failure, if there is one.
+// Reads the book, mends it and saves the unsaved plays. Returns the failure, if there is one.
 fn update(edit file: BookFile) -> io.Error? {
-  batch = Store.begin_update()
-  file.update(batch.plays, before_saving: pass_on) catch failure {
-    pass_on(file)
-    Store.end_update(none)
-    return failure
-  }
+  Saver.begin_update()
+  batch = Store.unsaved()
+  var failure: io.Error? = none
+  file.update(batch.plays, before_saving: read => Store.copy_from(read)) catch e { failure = e }
 
-  pass_on(file)
-  Store.end_update(batch.count)
-  none
+  Store.copy_from(file)
+  if failure is none { Store.mark_saved(batch.count) } else { Store.mark_failed() }
+  Saver.end_update()
+  failure
 }
 
 // Reads the book and mends nothing. It gives way to an update, which will meet any trouble again.
-fn read_ahead(edit file: BookFile) {
+fn read_between_keys(edit file: BookFile) {
   file = tasks.cancel_on_wake(update_wanted, () => cores.without_blocking(() => {
     var later = copy file
     _ = later.read()
@@ -252,7 +191,5 @@ fn read_ahead(edit file: BookFile) {
     return
   }
 
-  pass_on(file)
+  Store.copy_from(file)
 }
-
-fn pass_on(file: BookFile) { Store.see(file.book, file.was_set_aside) }

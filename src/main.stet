@@ -8,7 +8,7 @@ import tasks
 import terminal
 import extra/term_ui as ui
 import ./app { App }
-import ./autosave { Shelf, Store }
+import ./autosave { Handshake, Saver }
 import ./background { Desk, Work }
 import ./book { Book, JamName, name_of }
 import ./book_file { BookFile }
@@ -16,6 +16,7 @@ import ./generator
 import ./patience { KeyWaits, Patience }
 import ./quitting
 import ./rating { Rating }
+import ./shelf { Shelf, Store }
 import ./view
 
 // A sliding block puzzle, in which carts trade flowers until each can leave with its order.
@@ -42,15 +43,15 @@ fn run_view(take app: App) -> ui.Ending {
     frame_interval: 0ms,
   }
 
-  autosave.look()
+  autosave.refresh()
   ui.run(edit app, options, (edit draft, edit provider) => with ui.View = edit provider {
-    // A look on the way out would put back a book that the player has just deleted.
+    // A refresh on the way out would put back a book that the player has just deleted.
     ui.intercept_keys(event => {
-      if not view.quits(draft, event) { autosave.look() }
+      if not view.quits(draft, event) { autosave.refresh() }
       false
     })
 
-    draft.catch_up(Store.current(), Clock.now())
+    draft.catch_up(Store.book(), Clock.now())
     view.show(edit draft, Work.finished(), Store.condition())
     Work.want(draft.job)
     if draft.hand_over_play() is some(play) { autosave.save(play) }
@@ -66,7 +67,7 @@ table exit_status(ending: ui.Ending) -> u8 {
 // puts the terminal back. Returns the exit status.
 fn run_on_screen(app: App, file: BookFile) -> u8 {
   (outcome, received) = terminal.full_screen(time_to_stop, screen => {
-    with Store = Shelf.new(file.book) {
+    with Store = Shelf.new(file.book), Saver = Handshake.new() {
       autosave.keep_during(
         file,
         () => with ScreenIo = screen.io(), Work = Desk.new(), KeyWaits = Patience.new() {

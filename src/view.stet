@@ -2,11 +2,11 @@
 import extra/term_ui as ui
 import extra/tui { Style }
 import ./app { App, Command, Reading }
-import ./autosave { Condition }
 import ./board
 import ./book_page
 import ./jobs { Finished }
 import ./orders
+import ./shelf { Condition }
 import ./wording
 
 const page_width = 80

@@ -1,10 +1,10 @@
 // What the program says to the player.
 import ./app { App, Hint, Swap }
-import ./autosave { Condition }
 import ./bookkeeper { Bookkeeper }
 import ./cart { Cart, Flower }
 import ./game { Game }
 import ./jam { Refusal }
+import ./shelf { Condition }
 
 pub const rules = """
   Get every cart out through its gate, carrying exactly its order.

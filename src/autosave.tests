@@ -1,4 +1,5 @@
 // These tests run copies of the whole program, in windows on a simulated machine.
+import io
 import extra/tui
 import server/scenarios {
   DiskFault, HostProcess, becomes_true, main_host, read_file_bytes, set_disk_fault, start_command,

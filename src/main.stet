@@ -8,14 +8,15 @@ import tasks
 import terminal
 import extra/term_ui as ui
 import ./app { App }
-import ./autosave { Handshake, Saver }
+import ./autosave
 import ./background { Desk, Work }
 import ./book { Book, JamName, name_of }
 import ./book_file { BookFile }
 import ./generator
 import ./patience { KeyWaits, Patience }
-import ./quitting
+import ./quitting { LastSave, Progress }
 import ./rating { Rating }
+import ./saver { Handshake, Saver }
 import ./shelf { Shelf, Store }
 import ./view
 
@@ -29,9 +30,6 @@ Options is cli.Cli { rating as "RATING", jam as "NUMBER" }
 
 // A random jam's number is kept short, so that it's easy to pass on.
 const random_jam_count = 100_000
-
-// How long the program has to finish after a signal such as SIGTERM.
-const time_to_stop = 5s
 
 // Each pass of the view starts from the latest book. After it, the background is told what the
 // player is now waiting for, and what has been played.
@@ -58,22 +56,15 @@ fn run_view(take app: App) -> ui.Ending {
   })
 }
 
-table exit_status(ending: ui.Ending) -> u8 {
-  :quit        => 0
-  :interrupted => 130  // as a shell reports Ctrl-C
-}
-
 // Takes over the terminal, runs the view until it ends, waits for the book to be saved, and then
 // puts the terminal back. Returns the exit status.
 fn run_on_screen(app: App, file: BookFile) -> u8 {
-  (outcome, received) = terminal.full_screen(time_to_stop, screen => {
-    with Store = Shelf.new(file.book), Saver = Handshake.new() {
+  (outcome, received) = terminal.full_screen(quitting.time_after_signal, screen => {
+    with Store = Shelf.new(file.book), Saver = Handshake.new(), LastSave = Progress.new() {
       autosave.keep_during(
         file,
         () => with ScreenIo = screen.io(), Work = Desk.new(), KeyWaits = Patience.new() {
-          status = exit_status(tasks.cancel_when(() => run_view(app), background.do_jobs))
-          if not quitting.wait_for_saving() { autosave.give_up(status) }
-          status
+          quitting.wind_up(tasks.cancel_when(() => run_view(app), background.do_jobs))
         },
       )
     }

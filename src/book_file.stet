@@ -4,7 +4,8 @@ import settings
 import ./book { Book, loses_nothing }
 import ./book_format
 
-// A window holds the lock for a few milliseconds, unless it has been suspended.
+// A save usually holds the lock for a few milliseconds. One on a slow disk may hold it for longer
+// than this, but that can't be told from a suspended window, so the save that's waiting fails.
 const lock_wait = 1s
 
 pub type BookFile {
@@ -44,7 +45,7 @@ pub fn BookFile.read(edit self) -> Bool {
 
 // Reads the book, sets it aside if it's damaged, puts back what it has lost, and adds these plays.
 // Saving may be slow, so `before_saving` is told what has been read.
-pub fn BookFile.update(edit self, plays: Book, before_saving: fn(BookFile) = tell_nobody) {
+pub fn BookFile.update(edit self, plays: Book, before_saving: fn(BookFile)) {
   // Only a book that has just been read whole, under the lock, is replaced.
   claim before io.save(_, _) { last BookFile.read returned true and io.lock returned _ }
   claim never uses files except [files.read, io.make_folders, io.lock, io.rename_new, io.save]
@@ -68,8 +69,6 @@ pub fn BookFile.update(edit self, plays: Book, before_saving: fn(BookFile) = tel
   io.save("{folder}/book", contents)
   (@book, @has_lost, @contents) = (book, false, contents)
 }
-
-pub fn tell_nobody(_file: BookFile) {}
 
 pub fn BookFile.has_to_save(self, plays: Book) -> Bool { @has_lost or not plays.entries.is_empty() }
 

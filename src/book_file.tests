@@ -8,6 +8,11 @@ with Fs, Disk, FileInfo, FileControl = FakeDisk.new()
 
 fn new_window() -> BookFile { BookFile.new("carts") }
 
+// These tests have no screen to tell what has been read.
+fn BookFile.update_with(edit self, plays: Book) {
+  @update(plays, before_saving: _ => {})
+}
+
 // A book with one play, which clears this jam.
 fn victory(number: u32, detours: Size = 0) -> Book {
   var plays = Book.new()
@@ -24,19 +29,19 @@ fn saved_scores() -> List<(u32, Size?)> {
 
 test "the folder is made only when there's something to save, and again if it's removed" {
   var file = new_window()
-  file.update(Book.new())
+  file.update_with(Book.new())
   expect not Fs.is_folder("carts")
 
-  file.update(victory(1))
+  file.update_with(victory(1))
   expect saved_scores() == [(1, 6)] and not file.was_set_aside
 
   io.remove_tree("carts")
-  file.update(victory(2))
+  file.update_with(victory(2))
   expect saved_scores() == [(2, 6), (1, 6)]
 }
 
 fn try_to_save(edit file: BookFile, plays: Book) -> Bool {
-  file.update(plays) catch _ { return false }
+  file.update_with(plays) catch _ { return false }
   true
 }
 
@@ -50,30 +55,30 @@ test "windows that save at once lose none of each other's entries or scores" {
 
   // Only the saves that said they had failed are made again.
   var later = new_window()
-  for plays in failed.join([]) { later.update(plays) }
+  for plays in failed.join([]) { later.update_with(plays) }
   expect not later.was_set_aside
   expect saved_scores() == [(9, 6), (2, 6), (1, 6), (0, 6)]
 }
 
 test "a power cut during a save leaves the old book or the new" {
   var file = new_window()
-  file.update(victory(1))
+  file.update_with(victory(1))
   Disk.power_loss_after = Disk.changes_tried + each(0..10)
-  file.update(victory(2)) catch _ {}
+  file.update_with(victory(2)) catch _ {}
   Disk.restart(each(0..10))
   expect saved_scores() == [(1, 6)] or saved_scores() == [(2, 6), (1, 6)]
 }
 
 test "each damaged book is set aside under a name of its own" {
   var file = new_window()
-  file.update(victory(1))
+  file.update_with(victory(1))
   half = copy Fs.files["carts/book"][..40]
   Fs.files["carts/book"] = half
-  file.update(Book.new())
+  file.update_with(Book.new())
   expect file.was_set_aside and saved_scores() == [(1, 6)]
 
   Fs.files["carts/book"] = []
-  file.update(victory(2))
+  file.update_with(victory(2))
   expect saved_scores() == [(2, 6), (1, 6)]
   expect Fs.files["carts/book.damaged-1"] == half and Fs.files["carts/book.damaged-2"] == []
 }
@@ -107,7 +112,7 @@ test "whatever befalls the book, a window's next look puts back all that it has 
       :play(number, _) | :look(number) => {
         window = number % 3
         played: List<Frozen<Entry>> = if step is :play(_, play) { [play.entry(turn)] } else { [] }
-        windows[window].update(book_of(played))
+        windows[window].update_with(book_of(played))
 
         for each in seen[window] + played { on_disk.push_unique(each) }
         seen[window] = on_disk
@@ -134,12 +139,12 @@ test "two windows that hold different games of the same length don't go on savin
   var windows = [new_window(), new_window()], moves = courier_solution()
   for edit window in windows {
     io.remove_tree("carts")
-    window.update(book_of([courier_entry(moves, 1)]))
+    window.update_with(book_of([courier_entry(moves, 1)]))
     moves.swap(4, 5)
   }
 
   changes = Disk.changes_tried
-  for edit window in windows { window.update(Book.new()) }
+  for edit window in windows { window.update_with(Book.new()) }
   expect Disk.changes_tried == changes
 }
 
@@ -147,15 +152,15 @@ test "a book that can't be read, or set aside, is left alone" {
   Fs.files["carts/book"] = [1, 2, 3]
   Fs.denied = [each("carts/book", "carts/book.damaged-1")]
   var file = new_window()
-  expect file.update(victory(1)) fails io.Error { reason: :denied, .. }
+  expect file.update_with(victory(1)) fails io.Error { reason: :denied, .. }
   expect Fs.files["carts/book"] == [1, 2, 3] and not file.was_set_aside
 }
 
 test "a save gives up if another window keeps the lock, but reading goes on" {
   var first = new_window(), second = new_window()
-  first.update(victory(1))
+  first.update_with(victory(1))
   _lock = io.lock("carts/")
-  second.update(Book.new())
+  second.update_with(Book.new())
   expect second.book == first.book
-  expect second.update(victory(2)) fails io.Error { reason: :busy, .. }
+  expect second.update_with(victory(2)) fails io.Error { reason: :busy, .. }
 }

@@ -76,10 +76,10 @@ pub type App {
   }
   claim if @job is not none { @notice is :quiet and @reading is none }
   // Help is never shown in an attempt that counts as alone.
-  claim if @notice is :hint(_) | :dead_end { @keeper.had_help }
+  claim if @notice is :hint(_) | :dead_end { @keeper.is_marked_as_helped() }
   // A restart can only be taken back until the next move, and is only offered while it can be.
-  claim if @keeper.thrown_away is not none { @game.past.size == 0 }
-  claim if @notice is :restarted { @keeper.thrown_away is not none }
+  claim if @keeper.thrown_away() is not none { @game.past.size == 0 }
+  claim if @notice is :restarted { @keeper.thrown_away() is not none }
   // A search is only awaited while it's for the current flowers and positions.
   claim if @job is some(:find_hint(searched, max_positions)) {
     searched == @game.crossing and max_positions == @max_hint_positions and @rolled_to is none
@@ -151,11 +151,11 @@ spec fn has_stopped(before: App, after: App) -> Bool {
 // Whether a restart has kept the moves that it threw away, or else an earlier restart's, with any
 // help, and says so.
 spec fn has_kept_thrown_moves(before: App, after: App) -> Bool {
-  (was, now) = (before.keeper.thrown_away, after.keeper.thrown_away)
+  (was, now) = (before.keeper.thrown_away(), after.keeper.thrown_away())
   now?.moves == (if before.game.past.size > 0 { some(before.game.moves) } else { was?.moves })
     and if now is some(kept) {
       after.notice is :restarted
-        and if before.keeper.had_help or was?.had_help == true { kept.had_help }
+        and if before.keeper.is_marked_as_helped() or was?.had_help == true { kept.had_help }
     } else {
       after.notice is :quiet
     }
@@ -169,8 +169,8 @@ spec fn has_taken_back(before: App, earlier: ThrownAway, after: App) -> Bool {
     and after.game.moves == earlier.moves
     and after.selected is none
     and after.notice is :restart_undone
-    and (after.keeper.had_help or not earlier.had_help)
-    and not after.keeper.is_new_best
+    and (after.keeper.is_marked_as_helped() or not earlier.had_help)
+    and after.keeper.last_play?.is_new_best == false
     and now?.best_alone == was?.best_alone
     and now?.best_with_help == was?.best_with_help
 }
@@ -199,7 +199,7 @@ spec fn has_obeyed(before: App, command: Command, after: App) -> Bool {
     :undo => is_at_rest
       and if before.rolled_to is none and was.past.size > 0 {
         now.past + [now.crossing] == was.past
-      } else if before.rolled_to is none and before.keeper.thrown_away is some(earlier) {
+      } else if before.rolled_to is none and before.keeper.thrown_away() is some(earlier) {
         has_taken_back(before, earlier, after)
       } else {
         now == was
@@ -220,7 +220,7 @@ spec fn has_obeyed(before: App, command: Command, after: App) -> Bool {
 pub proof fn a_restart_is_taken_back_exactly(before: App, restarted: App, later: App, after: App) {
   require before.game.past.size > 0, has_obeyed(before, :restart, restarted)
   require later.game.puzzle == before.game.puzzle
-  require later.keeper.thrown_away?.moves == restarted.keeper.thrown_away?.moves
+  require later.keeper.thrown_away()?.moves == restarted.keeper.thrown_away()?.moves
   require later.rolled_to is none, has_obeyed(later, :undo, after)
   claim after.game == before.game
 
@@ -251,11 +251,11 @@ spec fn has_responded(before: App, command: Command, after: App) -> Bool {
 // changes.
 spec fn has_kept_book(before: App, after: App, may_restart: Bool) -> Bool {
   (was, now) = (before.keeper, after.keeper)
-  may_wash_out = may_restart and was.knows_of_help(before.game.puzzle)
+  may_wash_out = may_restart and was.has_had_help(before.game.puzzle)
   loses_nothing(was.book, now.book)
-    and (may_restart or now.had_help or not was.had_help)
+    and (may_restart or now.is_marked_as_helped() or not was.is_marked_as_helped())
     and (may_restart
-      or now.thrown_away == if after.game == before.game { was.thrown_away } else { none })
+      or now.thrown_away() == if after.game == before.game { was.thrown_away() } else { none })
     and if after.game != before.game or (may_wash_out and now != was) {
       now.has_written(after.game)
     } else {
@@ -269,7 +269,7 @@ spec fn has_finished_job(before: App, after: App) -> Bool {
   after.job is none and match before.job {
     none => after == before
     some(:find_hint(_, _)) => now == before.game
-      and after.keeper.thrown_away == before.keeper.thrown_away
+      and after.keeper.thrown_away() == before.keeper.thrown_away()
       and (is_from_search(after.notice) or now.crossing.is_cleared())
     some(:make_jam(wanted, number)) =>
       now.puzzle.rating() == wanted and now.puzzle.number == number and has_just_opened(after)
@@ -284,13 +284,13 @@ spec fn has_just_opened(state: App) -> Bool {
     and state.job is none
     and if state.keeper.book.entry_for(state.game.puzzle) is some(kept) and not kept.is_cleared {
       state.game.moves == kept.latest.moves
-        and state.keeper.had_help == kept.had_help()
-        and state.keeper.thrown_away == kept.latest.thrown_away
+        and state.keeper.is_marked_as_helped() == kept.lists_help_for(kept.latest)
+        and state.keeper.thrown_away() == kept.latest.thrown_away
         and state.notice is :picked_up
     } else {
       state.game.past.size == 0
-        and not state.keeper.had_help
-        and state.keeper.thrown_away is none
+        and not state.keeper.is_marked_as_helped()
+        and state.keeper.thrown_away() is none
         and state.notice is :quiet
     }
 }
@@ -451,7 +451,7 @@ fn App.restart(edit self) {
 
   @keeper.restart(@game)
   self = App.at_start(@game.puzzle, @keeper, @max_hint_positions)
-  if @keeper.thrown_away is not none { @notice = :restarted }
+  if @keeper.thrown_away() is not none { @notice = :restarted }
 }
 
 // No cart is chosen or rolling, and no message is showing.

@@ -125,7 +125,9 @@ test "undo gives back just what a restart threw away, in whichever jam" (seed: u
     } else if command is :undo
         and not is_rolling
         and memory.before_restart.take() is some(earlier) {
-      expect state.game == earlier and state.selected is none and not state.keeper.is_new_best
+      expect state.game == earlier
+        and state.selected is none
+        and state.keeper.last_play?.is_new_best == false
     } else if state.game.moves_made() > memory.game.moves_made() {
       expect command is not :undo
       memory.before_restart = none

@@ -1,5 +1,5 @@
 // An entry for each jam that has been played.
-import ./entry { Entry, keeps_scores }
+import ./entry { Attempt, Entry, keeps_scores }
 import ./generator { Puzzle }
 import ./rating { Rating }
 
@@ -27,6 +27,10 @@ pub fn Book.new() -> Book { Book {} }
 pub fn Book.entry_for(self, puzzle: Puzzle) -> Frozen<Entry>? {
   kept = try @entries.get(name_of(puzzle))
   if kept.puzzle == puzzle { kept } else { none }
+}
+
+pub fn Book.lists_help_for(self, puzzle: Puzzle, attempt: Attempt) -> Bool {
+  @entry_for(puzzle) is some(kept) and kept.lists_help_for(attempt)
 }
 
 pub fn Book.puzzle_named(self, name: JamName) -> Puzzle? { @entries.get(name)?.puzzle }

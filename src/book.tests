@@ -1,3 +1,4 @@
+import ./entry { Attempt }
 import ./game { Game }
 import ./samples { courier_entry, courier_puzzle, courier_solution }
 
@@ -37,7 +38,7 @@ test "it has each jam's last attempt and best scores, in whatever order they arr
   for _, kept in book.entries {
     own = plays.filter(play => play.jam() == kept.puzzle.number)
     last = own[own.size - 1]
-    expect (kept.latest.moves.size, kept.is_cleared, kept.had_help())
+    expect (kept.latest.moves.size, kept.is_cleared, kept.lists_help_for(kept.latest))
       == (last.move_count(), last.is_finished, last.had_help)
 
     for (score, had_help) in [(kept.best_alone?.size, false), (kept.best_with_help?.size, true)] {
@@ -49,9 +50,12 @@ test "it has each jam's last attempt and best scores, in whatever order they arr
 
 test "help stays with an attempt, though a window that didn't see it plays on" {
   begun_at = Moment.from_seconds(1)
-  unaware = Entry.new(Game.new(courier_puzzle()), begun_at, begun_at + 9s, had_help: false)
+  attempt = Attempt { begun_at, played_at: begun_at + 9s, moves: [] }
+  unaware = Entry.new(Game.new(courier_puzzle()), attempt, had_help: false)
   book = book_of([courier_entry([], 1, had_help: true), courier_entry([], 2), Frozen.of(unaware)])
-  expect book.played_last() is some(kept) and kept.latest == unaware.latest and kept.had_help()
+  expect book.played_last() is some(kept)
+    and kept.latest == unaware.latest
+    and kept.lists_help_for(kept.latest)
 }
 
 test "a play comes after every other, even if the clock has been put back" {

@@ -1,16 +1,21 @@
 // Writes the attempt that's being played into this window's copy of the book.
 import ./book { Book, loses_nothing }
-import ./entry { Entry, ThrownAway, is_no_worse }
+import ./entry { Attempt, Entry, ThrownAway, is_no_worse }
 import ./game { Game }
 import ./generator { Puzzle }
 
+// The attempt that's being played, as this window last wrote it or picked it up.
+pub data LastPlay {
+  attempt: Attempt,
+  // A victory is credited by this. Another window may have shown help since, so to ask whether the
+  // attempt has had any, call `has_had_help`.
+  counted_as_helped: Bool,
+  is_new_best: Bool = false,  // whether that play set or lowered a score
+}
+
 pub type Bookkeeper {
   pub readonly book: Book,
-  // These four are about the attempt that's being played.
-  pub readonly had_help: Bool = false,
-  pub readonly is_new_best: Bool = false,        // whether its last play set or lowered a score
-  pub readonly thrown_away: ThrownAway? = none,  // by the restart that began it, until a move
-  begun_at: Moment? = none,                      // none until it's played
+  pub readonly last_play: LastPlay? = none,  // none until a fresh attempt is played
   now: Moment = Moment.epoch(),
   unsaved: Book = Book.new(),
 }
@@ -25,49 +30,25 @@ pub fn Bookkeeper.hand_over(edit self) -> Book? {
   if @unsaved.entries.is_empty() { none } else { replace(edit @unsaved, Book.new()) }
 }
 
-fn Bookkeeper.begin_attempt(edit self, take thrown_away: ThrownAway?) {
-  (@had_help, @is_new_best, @thrown_away, @begun_at) = (false, false, thrown_away, none)
+// Whether the attempt has had help, in this window or another.
+pub fn Bookkeeper.has_had_help(self, puzzle: Puzzle) -> Bool {
+  @last_play is some(last)
+    and (last.counted_as_helped or @book.lists_help_for(puzzle, last.attempt))
 }
 
-// Begins and records a new attempt in place of this game, unless that would change nothing. If it
-// has no moves, an earlier restart can still be taken back.
-pub fn Bookkeeper.restart(edit self, game: Game) {
-  if game.moves_made() == 0 and not @knows_of_help(game.puzzle) { return }
+// What the restart that began the attempt threw away, until a move makes that final.
+pub fn Bookkeeper.thrown_away(self) -> ThrownAway? { @last_play?.attempt.thrown_away }
 
-  had_help = @has_help_to_carry(game.puzzle)
-  @begin_attempt(
-    if game.moves_made() > 0 {
-      begun_at = @begun_at else panic("every move is recorded")
-      ThrownAway { begun_at, had_help, moves: game.moves }
-    } else {
-      @thrown_away.map(earlier => ThrownAway { ..earlier, had_help })
-    }
-  )
+// The window's own mark of help, which no copy of the book can take away.
+pub spec fn Bookkeeper.is_marked_as_helped(self) -> Bool { @last_play?.counted_as_helped == true }
 
-  @record(Game.new(game.puzzle))
-}
-
-// Continues the attempt that a restart threw away, or returns none if there isn't one.
-pub fn Bookkeeper.take_back_restart(edit self, puzzle: Puzzle) -> Game? {
-  earlier = try @thrown_away
-  game = Game.replay(puzzle, earlier.moves) else panic("those moves were made in this jam")
-  (@had_help, @begun_at) = (@has_help_to_carry(puzzle), earlier.begun_at)
-
-  // A victory was scored when it was won. Help since then mustn't make a second score of it.
-  @record(game, may_score: false)
-  game
-}
-
-// Taking a restart back brings along any help from before or since, in this window or another.
-fn Bookkeeper.has_help_to_carry(self, puzzle: Puzzle) -> Bool {
-  @knows_of_help(puzzle) or @thrown_away?.had_help == true
-}
-
-// Whether the attempt has had help in any window. `had_help` only learns of another's at a play.
-pub fn Bookkeeper.knows_of_help(self, puzzle: Puzzle) -> Bool {
-  @had_help
-    or @begun_at is some(begun_at)
-      and @book.entry_for(puzzle)?.helped_attempts.has(begun_at) == true
+// Whether the book's latest attempt at this jam is this game, with or without help as it stands.
+pub spec fn Bookkeeper.has_written(self, game: Game) -> Bool {
+  @book.entry_for(game.puzzle) is some(kept)
+    and kept.latest.moves == game.moves
+    and kept.is_cleared == game.crossing.is_cleared()
+    and kept.lists_help_for(kept.latest) == @is_marked_as_helped()
+    and kept.latest.thrown_away == @thrown_away()
 }
 
 // Continues this jam's latest attempt if that's unfinished. Otherwise it begins a new one, and
@@ -78,65 +59,109 @@ pub fn Bookkeeper.pick_up(edit self, puzzle: Puzzle) -> Game? {
     result is some(game)
       and game.puzzle == puzzle
       and game.moves == kept.latest.moves
-      and @had_help == kept.had_help()
-      and @thrown_away == kept.latest.thrown_away
+      and @is_marked_as_helped() == kept.lists_help_for(kept.latest)
+      and @thrown_away() == kept.latest.thrown_away
   } else {
-    result is none and not @had_help and @thrown_away is none
+    result is none and @last_play is none
   }
 
-  @begin_attempt(none)
+  @last_play = none
   kept = try @book.entry_for(puzzle)
   if kept.is_cleared { return none }
 
-  (@had_help, @thrown_away, @begun_at) =
-    (kept.had_help(), kept.latest.thrown_away, kept.latest.begun_at)
+  @last_play = LastPlay {
+    attempt: kept.latest,
+    counted_as_helped: kept.lists_help_for(kept.latest),
+  }
+
   Game.replay(puzzle, kept.latest.moves) else panic("an entry only holds legal moves")
 }
 
-// Whether the book's latest attempt at this jam is this game, with or without help as it stands.
-pub spec fn Bookkeeper.has_written(self, game: Game) -> Bool {
-  @book.entry_for(game.puzzle) is some(kept)
-    and kept.latest.moves == game.moves
-    and kept.is_cleared == game.crossing.is_cleared()
-    and kept.had_help() == @had_help
-    and kept.latest.thrown_away == @thrown_away
-}
-
-// Call this after each play.
-pub fn Bookkeeper.record(edit self, game: Game, shows_help: Bool = false, may_score: Bool = true) {
-  claim if old @had_help or shows_help { @had_help }
+// Call this after a move or an undo, and when help is shown.
+pub fn Bookkeeper.record(edit self, game: Game, shows_help: Bool = false) {
+  claim if (old self).is_marked_as_helped() or shows_help { @is_marked_as_helped() }
   claim loses_nothing(old @book, @book) and @has_written(game)
-  claim @thrown_away == if game.past.size > 0 { none } else { old @thrown_away }
+  claim @thrown_away() == if game.past.size > 0 { none } else { (old self).thrown_away() }
 
   // A score only ever changes to this game, once it's finished, and to "alone" only without help.
   spec was = (old @book).entry_for(game.puzzle)
-  spec is_won = may_score and game.crossing.is_cleared()
+  spec is_won = game.crossing.is_cleared()
   claim @book.entry_for(game.puzzle) is some(now)
     and (now.best_alone == (was?.best_alone)
-      or (is_won and not @had_help and now.best_alone == game.moves))
+      or (is_won and not @is_marked_as_helped() and now.best_alone == game.moves))
     and (now.best_with_help == (was?.best_with_help)
-      or (is_won and @had_help and now.best_with_help == game.moves))
-    and @is_new_best
+      or (is_won and @is_marked_as_helped() and now.best_with_help == game.moves))
+    and @last_play?.is_new_best
       == (now.best_alone != was?.best_alone or now.best_with_help != was?.best_with_help)
     and if is_won {
-      is_no_worse(if @had_help { now.best_with_help } else { now.best_alone }, game.moves)
+      is_no_worse(
+        if @is_marked_as_helped() { now.best_with_help } else { now.best_alone },
+        game.moves,
+      )
     }
 
-  kept = @book.entry_for(game.puzzle)
-  played_at = @book.time_for_play(@now)
-  begun_at = @begun_at else played_at
-  @begun_at = begun_at
+  var attempt = @new_attempt(game)
+  if @last_play is some(last) { attempt.begun_at = last.attempt.begun_at }
+  if game.moves_made() == 0 { attempt.thrown_away = @thrown_away() }
+  @write(@entry_of(game, attempt, had_help: shows_help or @has_had_help(game.puzzle)))
+}
 
-  @had_help = shows_help or @knows_of_help(game.puzzle)
-  if game.moves_made() > 0 { @thrown_away = none }
+// Begins and records a new attempt in place of this game, unless that would change nothing. If it
+// has no moves, an earlier restart can still be taken back.
+pub fn Bookkeeper.restart(edit self, game: Game) {
+  had_help = @has_had_help(game.puzzle)
+  if game.moves_made() == 0 and not had_help { return }
 
-  played = Frozen.of(Entry.new(game, begun_at, played_at, @had_help, @thrown_away, may_score))
-  @is_new_best = if kept is some(earlier) {
-    played.has_new_best_over(earlier.value)
+  thrown_away = if game.moves_made() > 0 {
+    last = @last_play else panic("every move is recorded")
+    some(ThrownAway { begun_at: last.attempt.begun_at, had_help, moves: game.moves })
   } else {
-    played.is_cleared and may_score
+    @attempt_to_take_back(game.puzzle)
   }
 
-  @book.add(played)
-  @unsaved.add(played)
+  fresh = Game.new(game.puzzle)
+  @write(@entry_of(fresh, Attempt { ..@new_attempt(fresh), thrown_away }, had_help: false))
+}
+
+// Continues the attempt that a restart threw away, or returns none if there isn't one.
+pub fn Bookkeeper.take_back_restart(edit self, puzzle: Puzzle) -> Game? {
+  earlier = try @attempt_to_take_back(puzzle)
+  game = Game.replay(puzzle, earlier.moves) else panic("those moves were made in this jam")
+  attempt = Attempt { ..@new_attempt(game), begun_at: earlier.begun_at }
+
+  // A victory was scored when it was won. Help since then mustn't make a second score of it.
+  @write(@entry_of(game, attempt, earlier.had_help).without_scores())
+  game
+}
+
+// Help that has been shown since a restart comes back with what that threw away.
+fn Bookkeeper.attempt_to_take_back(self, puzzle: Puzzle) -> ThrownAway? {
+  earlier = try @thrown_away()
+  ThrownAway { ..earlier, had_help: earlier.had_help or @has_had_help(puzzle) }
+}
+
+// This game, as an attempt that's begun and played now.
+fn Bookkeeper.new_attempt(self, game: Game) -> Attempt {
+  now = @book.time_for_play(@now)
+  Attempt { begun_at: now, played_at: now, moves: game.moves }
+}
+
+// The entry for one play. Any help that the book lists for the attempt counts too.
+fn Bookkeeper.entry_of(self, game: Game, attempt: Attempt, had_help: Bool) -> Entry {
+  Entry.new(game, attempt, had_help or @book.lists_help_for(game.puzzle, attempt))
+}
+
+fn Bookkeeper.write(edit self, take played: Entry) {
+  is_new_best = if @book.entry_for(played.puzzle) is some(kept) {
+    played.has_new_best_over(kept.value)
+  } else {
+    played.best_alone is not none or played.best_with_help is not none
+  }
+
+  counted_as_helped = played.lists_help_for(played.latest)
+  @last_play = LastPlay { attempt: played.latest, counted_as_helped, is_new_best }
+
+  shared_entry = Frozen.of(played)
+  @book.add(shared_entry)
+  @unsaved.add(shared_entry)
 }

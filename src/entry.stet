@@ -44,39 +44,38 @@ pub spec fn keeps_scores(entry: Entry, other: Entry) -> Bool {
     and is_no_worse(entry.best_with_help, other.best_with_help)
 }
 
-// The entry for a jam that has had only this attempt.
-pub fn Entry.new(
-  game: Game,
-  begun_at: Moment,
-  played_at: Moment,
-  had_help: Bool,
-  thrown_away: ThrownAway? = none,
-  may_score: Bool = true,
-) -> Entry {
-  require thrown_away is none or game.moves_made() == 0
-  claim result.puzzle == game.puzzle and result.latest.moves == game.moves
-  claim result.latest.thrown_away == thrown_away
-  claim result.had_help() == had_help and result.is_cleared == game.crossing.is_cleared()
-  spec score = if game.crossing.is_cleared() and may_score { some(game.moves) } else { none }
+// The entry for a jam that has had only this attempt, which has got as far as this game.
+pub fn Entry.new(game: Game, attempt: Attempt, had_help: Bool) -> Entry {
+  require attempt.moves == game.moves
+  require attempt.thrown_away is none or game.moves_made() == 0
+  claim result.puzzle == game.puzzle and result.latest == attempt
+  claim result.lists_help_for(attempt) == had_help
+    and result.is_cleared == game.crossing.is_cleared()
+  spec score = if game.crossing.is_cleared() { some(game.moves) } else { none }
   claim result.best_alone == if had_help { none } else { score }
   claim result.best_with_help == if had_help { score } else { none }
 
   proof a_cleared_game_is_a_solution(game)
   is_cleared = game.crossing.is_cleared()
   var helped_attempts = Set<Moment>()
-  if had_help { helped_attempts.add(begun_at) }
+  if had_help { helped_attempts.add(attempt.begun_at) }
   Entry {
     puzzle: game.puzzle,
-    latest: Attempt { begun_at, played_at, moves: game.moves, thrown_away },
+    latest: attempt,
     is_cleared,
     helped_attempts,
-    best_alone: if is_cleared and may_score and not had_help { game.moves } else { none },
-    best_with_help: if is_cleared and may_score and had_help { game.moves } else { none },
+    best_alone: if is_cleared and not had_help { game.moves } else { none },
+    best_with_help: if is_cleared and had_help { game.moves } else { none },
   }
 }
 
-// Whether the latest attempt has.
-pub fn Entry.had_help(self) -> Bool { @helped_attempts.has(@latest.begun_at) }
+pub fn Entry.without_scores(self) -> Entry {
+  Entry { ..self, best_alone: none, best_with_help: none }
+}
+
+pub fn Entry.lists_help_for(self, attempt: Attempt) -> Bool {
+  @helped_attempts.has(attempt.begun_at)
+}
 
 pub fn Entry.has_new_best_over(self, other: Entry) -> Bool {
   claim result == not keeps_scores(other, self)

@@ -1,7 +1,7 @@
 // Carts and jams that the tests share.
 import random
 import ./cart { Cart, Coordinate, Direction, Flower, side }
-import ./entry { Entry }
+import ./entry { Attempt, Entry }
 import ./game { Game }
 import ./generator { Puzzle }
 import ./jam { Jam, Move }
@@ -91,5 +91,5 @@ pub fn courier_entry(
 ) -> Frozen<Entry> {
   played = Game.replay(courier_puzzle(number), moves) else panic("the rules forbid a move")
   at = Moment.from_seconds(second)
-  Frozen.of(Entry.new(played, at, at, had_help))
+  Frozen.of(Entry.new(played, Attempt { begun_at: at, played_at: at, moves }, had_help))
 }

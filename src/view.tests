@@ -323,7 +323,7 @@ test "n, + and - start the next jam, with no moves or hint left over" {
   fresh = App.new(generator.generate(:gentle, 2))
   expect state.game == fresh.game and state.notice is :quiet and state.job is none
   expect state.selected is none and state.shown_carts() == fresh.shown_carts()
-  expect not state.shows_rules and not state.keeper.had_help
+  expect not state.shows_rules and not has_had_help(state)
   expect type_keys(edit state, "+").contains("Jam 3 · busy")
   expect type_keys(edit state, "n").contains("Jam 4 · busy")
   expect type_keys(edit state, "+++-").contains("Jam 8 · tangled")
@@ -404,6 +404,8 @@ fn attempts(state: App) -> List<(u32, Size)> {
   state.keeper.book.most_recent_first().map(each => (each.puzzle.number, each.latest.moves.size))
 }
 
+fn has_had_help(state: App) -> Bool { state.keeper.has_had_help(state.game.puzzle) }
+
 fn scores(state: App) -> (Size?, Size?) {
   kept = state.keeper.book.entry_for(state.game.puzzle) else panic("it isn't in the book")
   (kept.best_alone?.size, kept.best_with_help?.size)
@@ -463,7 +465,7 @@ test "an unfinished attempt comes back with its undo, and with nothing chosen or
 
   var later = reopened(state)
   expect type_keys(edit later, "").contains("Picked up where you left off.")
-  expect later.game == state.game and later.keeper.had_help == state.keeper.had_help
+  expect later.game == state.game and has_had_help(later) == has_had_help(state)
   expect later.selected is none and later.shown_carts() == later.game.crossing.carts
   expect later.keeper.book == state.keeper.book
 }
@@ -474,7 +476,7 @@ test "a cleared attempt gives a fresh one, which replaces it only once it's play
 
   var later = reopened(state)
   expect type_keys(edit later, "ru1>") == screen_after("1>") and attempts(later) == [(1, 6)]
-  expect not later.keeper.had_help
+  expect not has_had_help(later)
   _ = type_keys(edit later, " ")
   expect attempts(later) == [(1, 1)] and scores(later) == (none, 6)
 }
@@ -488,7 +490,7 @@ test "n, + and - come back to a jam in the book, without making it again" {
 
   var later = App.new(generator.generate(from, 0), state.keeper.book)
   expect type_keys(edit later, key).contains("Picked up where you left off.")
-  expect later.game == state.game and later.keeper.had_help
+  expect later.game == state.game and has_had_help(later)
 }
 
 test "a jam from the book is waited for as a new one is" {
@@ -738,7 +740,7 @@ test "a restart comes back with its jam, and with any help" {
   if each(true, false) { expect_after(edit later, "r", [restarted]) }
   expect type_keys(edit later, "u") == type_keys(edit state, "u")
   expect later.game == state.game and later.game.moves_made() > 0
-  expect later.keeper.had_help == state.keeper.had_help and scores(later) == scores(state)
+  expect has_had_help(later) == has_had_help(state) and scores(later) == scores(state)
 }
 
 test "a restart that was made final, or taken back, doesn't come back" {

@@ -1,6 +1,6 @@
 // What the program says to the player.
 import ./app { App, Hint, Swap }
-import ./bookkeeper { Bookkeeper }
+import ./bookkeeper { LastPlay }
 import ./cart { Cart, Flower }
 import ./game { Game }
 import ./jam { Refusal }
@@ -46,7 +46,7 @@ pub fn status(state: App) -> Text {
     return "Wedging carts into a {wanted} jam… Esc calls it off."
   }
 
-  if state.game.crossing.is_cleared() { return victory(state.game, state.keeper) }
+  if state.game.crossing.is_cleared() { return victory(state.game, state.keeper.last_play) }
 
   swaps = state.coming_swaps() else return news(state)
   offer = if swaps.is_empty() {
@@ -91,7 +91,7 @@ fn news(state: App) -> Text {
   }
 }
 
-fn victory(won: Game, keeper: Bookkeeper) -> Text {
+fn victory(won: Game, last_play: LastPlay?) -> Text {
   (moves, shortest) = (won.moves_made(), won.puzzle.shortest)
   verdict = if moves == shortest {
     "There's no shorter way."
@@ -99,8 +99,8 @@ fn victory(won: Game, keeper: Bookkeeper) -> Text {
     "It can be done in {shortest}."
   }
 
-  credit = if keeper.had_help { "You had help." } else { "You did it alone." }
-  praise = if keeper.is_new_best { "{credit} A new best!" } else { "{credit}" }
+  credit = if last_play?.counted_as_helped == true { "You had help." } else { "You did it alone." }
+  praise = if last_play?.is_new_best == true { "{credit} A new best!" } else { "{credit}" }
   "Every order delivered in {moves} moves! {verdict}\n{praise} Press n for another jam, or + for a harder one."
 }
 

@@ -4,7 +4,7 @@ import net
 import extra/tui
 import /src/book { Book }
 import /src/book_format
-import /src/entry { Entry }
+import /src/entry { Attempt, Entry }
 import /src/game { Game }
 import /src/generator { Puzzle }
 import /src/solver
@@ -31,7 +31,8 @@ fn save_large_book() {
       game = Game.replay(Puzzle { ..model, number: u32(number) }, moves[..count])
         else panic("the plan is legal")
       at = Moment.from_seconds(3 * number + turn)
-      book.add(Frozen.of(Entry.new(game, at, at, had_help)))
+      attempt = Attempt { begun_at: at, played_at: at, moves: game.moves }
+      book.add(Frozen.of(Entry.new(game, attempt, had_help)))
     }
   }
 

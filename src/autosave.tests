@@ -5,6 +5,7 @@ import server/scenarios {
   DiskFault, HostProcess, becomes_true, main_host, read_file_bytes, set_disk_fault, start_command,
   wait, write_file,
 }
+import /test/typing { long_way, opening, short_way, squeezed, the_rest, with_arrows }
 import ./main
 
 fn on_machine(scene: fn()) {
@@ -15,14 +16,12 @@ fn on_machine(scene: fn()) {
 fn screen(window: HostProcess) -> Text {
   var pane = tui.Pane.new(80, 24, 0)
   _ = pane.push(window.terminal_output().bytes)
-  pane.frame(0).text().words().list().join(" ")
+  squeezed(pane.frame(0).text())
 }
 
 // Types the keys, in which < > ^ and v are the arrows, and waits until all these texts are shown.
 fn press(window: HostProcess, keys: Str, texts: [Str]) {
-  window.type_text(
-    keys.replace("^", "\x1b[A").replace("v", "\x1b[B").replace(">", "\x1b[C").replace("<", "\x1b[D")
-  )
+  window.type_text(with_arrows(keys))
   _ = becomes_true(5s, () => texts.all(text => screen(window).contains(text)))
   for text in texts { expect screen(window).contains(text) }
 }
@@ -62,12 +61,6 @@ test "a jam comes back with every undo, however the game ended" with scenarios {
     press(second, "uu", ["moves 0", start])
   })
 }
-
-// These clear gentle 1, in 8 moves and in 10.
-const opening = "1v 3^ ^"
-const the_rest = "4^ 5>>>1vv2<<<4^^^"
-const short_way = "{opening}{the_rest}"
-const long_way = "4^ v {short_way}"
 
 test "best scores are kept, and a cleared jam is followed by the next" with scenarios {
   on_machine(() => {

@@ -1,42 +1,26 @@
 import ./entry { Attempt }
 import ./game { Game }
-import ./samples { courier_entry, courier_puzzle, courier_solution }
+import ./samples { Play, book_of, courier_entry, courier_puzzle }
 
-fn book_of(entries: [Frozen<Entry>]) -> Book {
-  var book = Book.new()
-  for each in entries { book.add(each) }
-  book
-}
-
-data Play { number: u8, detours: u8, is_finished: Bool, had_help: Bool }
-
-fn Play.jam(self) -> u32 { u32(@number % 3) }
-
-fn Play.move_count(self) -> Size {
-  2 * Int(@detours % 4) + if @is_finished { 6 } else { 5 }
-}
+const jam_count = 3
 
 test "it has each jam's last attempt and best scores, in whatever order they arrive" (
   plays: List<Play>,
   arrivals: List<u8>,
 ) {
-  entries = List.filled_by(plays.size, turn => {
-    play = plays[turn]
-    moves = courier_solution(Int(play.detours % 4))
-    courier_entry(moves[..play.move_count()], u32(turn), play.had_help, play.jam())
-  })
+  entries = List.filled_by(plays.size, turn => plays[turn].entry(turn, jam_count))
 
   // Some come early, and so come twice.
   book = book_of(arrivals.filter_map(turn => entries.get(turn % 8)) + entries)
   expect book == book_of(entries.reversed())
 
   var recent = List<u32>()
-  for play in reverse plays { recent.push_unique(play.jam()) }
+  for play in reverse plays { recent.push_unique(play.jam(jam_count)) }
   expect book.most_recent_first().map(each => each.puzzle.number) == recent
   expect book.played_last()?.puzzle.number == recent.first()
 
   for _, kept in book.entries {
-    own = plays.filter(play => play.jam() == kept.puzzle.number)
+    own = plays.filter(play => play.jam(jam_count) == kept.puzzle.number)
     last = own[own.size - 1]
     expect (kept.latest.moves.size, kept.is_cleared, kept.lists_help_for(kept.latest))
       == (last.move_count(), last.is_finished, last.had_help)

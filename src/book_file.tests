@@ -2,7 +2,7 @@ import sim
 import system { FakeDisk }
 import tasks
 import ./entry { Entry }
-import ./samples { courier_entry, courier_solution }
+import ./samples { Play, book_of, courier_entry, courier_solution }
 
 with Fs, Disk, FileInfo, FileControl = FakeDisk.new()
 
@@ -15,9 +15,7 @@ fn BookFile.update_with(edit self, plays: Book) {
 
 // A book with one play, which clears this jam.
 fn victory(number: u32, detours: Size = 0) -> Book {
-  var plays = Book.new()
-  plays.add(courier_entry(courier_solution(detours), number, number: number))
-  plays
+  book_of([courier_entry(courier_solution(detours), number, number: number)])
 }
 
 // Each saved jam's number and best score.
@@ -83,21 +81,7 @@ test "each damaged book is set aside under a name of its own" {
   expect Fs.files["carts/book.damaged-1"] == half and Fs.files["carts/book.damaged-2"] == []
 }
 
-data Play { number: u8, detours: u8, is_finished: Bool, had_help: Bool }
-
 type Step = play(window: u8, Play) | look(window: u8) | spoil | delete | bring_back_old_copy(u8)
-
-fn Play.entry(self, turn: Size) -> Frozen<Entry> {
-  moves = courier_solution(Int(@detours % 3))
-  played = if @is_finished { moves[..] } else { moves[..1] }
-  courier_entry(played, u32(turn), @had_help, u32(@number % 2))
-}
-
-fn book_of(plays: [Frozen<Entry>]) -> Book {
-  var book = Book.new()
-  for each in plays { book.add(each) }
-  book
-}
 
 type Steps = List<Step> where it.size <= 30
 
@@ -111,7 +95,12 @@ test "whatever befalls the book, a window's next look puts back all that it has 
     match step {
       :play(number, _) | :look(number) => {
         window = number % 3
-        played: List<Frozen<Entry>> = if step is :play(_, play) { [play.entry(turn)] } else { [] }
+        played: List<Frozen<Entry>> = if step is :play(_, play) {
+          [play.entry(turn, jam_count: 2)]
+        } else {
+          []
+        }
+
         windows[window].update_with(book_of(played))
 
         for each in seen[window] + played { on_disk.push_unique(each) }

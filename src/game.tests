@@ -1,8 +1,6 @@
-import ./samples { courier_jam }
+import ./samples { courier_puzzle }
 
-fn new_game() -> Game {
-  Game.new(Puzzle { number: 0, start: courier_jam(), shortest: 6 })
-}
+fn new_game() -> Game { Game.new(courier_puzzle()) }
 
 test "undo brings back a cart that left, and then the flowers that were swapped" {
   var attempt = new_game()
@@ -38,5 +36,5 @@ test "a game's moves bring it back exactly, with every undo" (steps: List<(u8, u
 
 test "moves that the rules forbid aren't replayed" {
   forbidden = each(Move.leave(0), :leave(3), :slide(0, 0), :slide(0, -1), :slide(0, 4), :leave(1))
-  expect Game.replay(new_game().puzzle, [:leave(1), forbidden]) is none
+  expect Game.replay(courier_puzzle(), [:leave(1), forbidden]) is none
 }

@@ -1,5 +1,6 @@
-// Carts and jams that the tests share.
+// Carts, jams and books that the tests share.
 import random
+import ./book { Book }
 import ./cart { Cart, Coordinate, Direction, Flower, side }
 import ./entry { Attempt, Entry }
 import ./game { Game }
@@ -92,4 +93,24 @@ pub fn courier_entry(
   played = Game.replay(courier_puzzle(number), moves) else panic("the rules forbid a move")
   at = Moment.from_seconds(second)
   Frozen.of(Entry.new(played, Attempt { begun_at: at, played_at: at, moves }, had_help))
+}
+
+pub fn book_of(entries: [Frozen<Entry>]) -> Book {
+  var book = Book.new()
+  for each in entries { book.add(each) }
+  book
+}
+
+// A generated attempt at a courier jam. One that's unfinished stops a move short.
+pub data Play { number: u8, detours: u8, is_finished: Bool, had_help: Bool }
+
+pub fn Play.jam(self, jam_count: u8) -> u32 { u32(@number % jam_count) }
+
+pub fn Play.move_count(self) -> Size {
+  2 * Int(@detours % 4) + if @is_finished { 6 } else { 5 }
+}
+
+pub fn Play.entry(self, turn: Size, jam_count: u8) -> Frozen<Entry> {
+  moves = courier_solution(Int(@detours % 4))
+  courier_entry(moves[..@move_count()], u32(turn), @had_help, @jam(jam_count))
 }

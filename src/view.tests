@@ -1,13 +1,12 @@
 // A Session runs the view with no terminal.
+import /test/typing { opening, short_way, squeezed, the_rest, with_arrows }
 import ./book { Book }
 import ./generator { Puzzle }
 import ./jam { Jam }
 import ./rating { Rating }
 import ./samples { cart_at, courier_entry, courier_jam, courier_puzzle, courier_solution }
 
-fn courier_app() -> App {
-  App.new(Puzzle { number: 1, start: courier_jam(), shortest: 6 })
-}
+fn courier_app() -> App { App.new(courier_puzzle()) }
 
 fn render(
   edit session: ui.Session,
@@ -27,14 +26,7 @@ fn do_job(state: App) -> Finished? { jobs.run(try state.job) }
 fn type_keys(edit state: App, keys: Str) -> Text {
   var session = ui.Session.new((page_width, page_height))
   for burst in keys.split('.') {
-    session.send_keys(
-      burst
-        .replace("^", "\x1b[A")
-        .replace("v", "\x1b[B")
-        .replace(">", "\x1b[C")
-        .replace("<", "\x1b[D"),
-      uses_alt: false,
-    )
+    session.send_keys(with_arrows(burst), uses_alt: false)
     _ = render(edit session, edit state)
     finished = do_job(state)
     _ = render(edit session, edit state, finished)
@@ -106,7 +98,7 @@ test "a capital letter does what the small one does" {
 }
 
 test "gentle 1 can be played under Caps Lock" {
-  var state = App.new(generator.generate(:gentle, 1))
+  var state = gentle_app()
   expect type_keys(edit state, "H")
     .contains("Hint: roll cart 1 down 1 square and stop. 8 to go; h plays it.")
   expect type_keys(edit state, "H").contains("moves 1")
@@ -202,14 +194,14 @@ test "a hint says when a cart left too soon" {
 }
 
 test "a hint says when the search ran out" {
-  var state = App.new(courier_app().game.puzzle, max_hint_positions: 5)
+  var state = App.new(courier_puzzle(), max_hint_positions: 5)
   screen = type_keys(edit state, "h")
   expect screen.contains("The search ran out after 5 positions") and not screen.contains("no way")
 }
 
 test "holding h leaves an answer with no move on the screen, and doesn't search again" {
   (limit, answer) = each((1, "The search ran out"), (1000, "There's no way"))
-  var state = App.new(courier_app().game.puzzle, max_hint_positions: limit)
+  var state = App.new(courier_puzzle(), max_hint_positions: limit)
   expect type_keys(edit state, "2<<<h").contains(answer)
 
   var session = ui.Session.new((page_width, page_height))
@@ -331,7 +323,7 @@ test "n, + and - start the next jam, with no moves or hint left over" {
 }
 
 test "the jam after the last is number 0" {
-  var state = App.new(Puzzle { ..courier_app().game.puzzle, number: u32.max_value() })
+  var state = App.new(courier_puzzle(u32.max_value()))
   expect type_keys(edit state, "n.5").contains("Jam 0 ·") and state.selected == 4
 }
 
@@ -451,7 +443,7 @@ test "\"no way\" is help, and undoing doesn't wash it out" {
 test "a search that was called off, or ran out, isn't help" {
   expect screen_after("h\x1b{solution}").contains("You did it alone.")
 
-  var state = App.new(courier_app().game.puzzle, max_hint_positions: 5)
+  var state = App.new(courier_puzzle(), max_hint_positions: 5)
   expect type_keys(edit state, "h").contains("ran out") and attempts(state) == []
   expect type_keys(edit state, solution).contains("You did it alone.")
 }
@@ -485,7 +477,7 @@ test "n, + and - come back to a jam in the book, without making it again" {
   (from, key) = each((Rating.gentle, "n"), (:gentle, "-"), (:busy, "-"), (:gentle, "+-"))
 
   // Each key goes one number on from 0. Making that jam again wouldn't give the courier's carts.
-  var state = App.new(Puzzle { ..courier_app().game.puzzle, number: u32(key.size) })
+  var state = App.new(courier_puzzle(u32(key.size)))
   _ = type_keys(edit state, "h.h")
 
   var later = App.new(generator.generate(from, 0), state.keeper.book)
@@ -501,8 +493,6 @@ test "a jam from the book is waited for as a new one is" {
   expect type_keys(edit later, "n\x1b").contains("Jam 0")
   expect type_keys(edit later, "nur").contains("Jam 1 · gentle · shortest 6 · moves 1")
 }
-
-fn squeezed(screen: Str) -> Text { screen.words().list().join(" ") }
 
 // A book of jams that are each at move 1. The highest number was played last.
 fn app_with_jams(count: u32) -> App {
@@ -628,10 +618,6 @@ const restarted = "Restarted. Press u to take that back."
 const took_back = "Took back the restart."
 const no_move = "There's no move to take back."
 
-// Together these clear gentle 1 in 8 moves. Cart 3 leaves in the opening's third.
-const opening = "1v 3^ ^"
-const ending = "4^ 5>>>1vv2<<<4^^^"
-
 fn gentle_app() -> App { App.new(generator.generate(:gentle, 1)) }
 
 fn expect_after(edit state: App, keys: Str, texts: [Str]) {
@@ -657,7 +643,7 @@ test "restarting again leaves the restart to be taken back" {
   var state = gentle_app()
   expect_after(edit state, "{opening}rrR", [restarted])
   expect_after(edit state, "\x7f", ["moves 3"])
-  expect_after(edit state, ending, ["Every order delivered in 8 moves!", "alone. A new best!"])
+  expect_after(edit state, the_rest, ["Every order delivered in 8 moves!", "alone. A new best!"])
 }
 
 test "a move makes a restart final, even if it's undone" {
@@ -692,7 +678,7 @@ test "only the latest restart that threw away a move is taken back" {
 
 test "taking back the restart of a cleared jam shows its victory, which is no new best" {
   var state = gentle_app()
-  expect_after(edit state, "{opening}{ending}ru", [
+  expect_after(edit state, "{short_way}ru", [
     "Every order delivered in 8 moves!",
     "You did it alone. Press",
   ])

@@ -4,7 +4,8 @@ import exec
 import io
 import net
 import extra/tui
-import ./window { expect_silence, interrupt, run_program, shows, wait_for, with_arrows }
+import ./typing { with_arrows }
+import ./window { expect_silence, interrupt, run_program, shows, wait_for }
 
 // Runs the program with an empty book.
 fn run<E>(

@@ -5,7 +5,8 @@ import net
 import settings
 import tasks
 import extra/tui
-import ./window { interrupt, run_command, shows, wait_for, with_arrows }
+import ./typing { short_way, with_arrows }
+import ./window { interrupt, run_command, shows, wait_for }
 
 // A key may wait for 200 ms, and strace and the other scripts add to that. src/autosave.tests has
 // the exact limit.
@@ -76,8 +77,7 @@ fn share_help_with_slow_window(terminal: net.Conn, edit screen: tui.Pane) {
 
   _ = tasks.sleep(2s)
   interrupt(terminal, edit screen, "u", "Took back the restart.", about_a_quarter_second)
-  the_rest = "3^ ^4^ 5>>>1vv2<<<4^^^"
-  terminal.add(with_arrows(the_rest).bytes)
+  terminal.add(with_arrows(short_way.trim_prefix("1v ")).bytes)
   wait_for(terminal, edit screen, "You had help.")
 }
 

@@ -5,18 +5,13 @@ import net
 import settings
 import tasks
 import extra/tui
+import ./typing { squeezed }
 
 // How long a key may take to act during a wait.
 const promptly = 250ms
 
-// The keys as a terminal sends them, where < > ^ and v are the arrows.
-pub fn with_arrows(keys: Str) -> Text {
-  keys.replace("^", "\x1b[A").replace("v", "\x1b[B").replace(">", "\x1b[C").replace("<", "\x1b[D")
-}
-
-// A message may be wrapped over several lines.
 pub fn shows(screen: tui.Pane, text: Str) -> Bool {
-  screen.frame(0).text().words().list().join(" ").contains(text)
+  squeezed(screen.frame(0).text()).contains(text)
 }
 
 // Plays the program's output on `screen`, which is a terminal emulator, until that shows `text`.

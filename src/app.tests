@@ -1,5 +1,5 @@
 // Plays at random, and checks each command against the rules as the spec words them. The geometry
-// here is written afresh, since the claims share cart.stet's with the code.
+// here is written afresh, so that it shares no mistake with the code's or with the claims'.
 import random
 import ./book_format
 import ./samples { courier_puzzle, courier_solution, random_jam }

@@ -38,6 +38,9 @@ fn quit(window: HostProcess) {
   expect window.wait_for_exit(5s) == 0
 }
 
+// Nothing on the screen says that a play has reached the disk, but this is ample on a quick one.
+fn wait_for_saving() { wait(1s) }
+
 const picked_up = "Picked up where you left off."
 
 test "a jam comes back with every undo, however the game ended" with scenarios {
@@ -50,7 +53,7 @@ test "a jam comes back with every undo, however the game ended" with scenarios {
       "Ctrl-C" => first.type_text("\x03")
       "hangup" => first.signal(:hup)
       else => {
-        wait(1s)
+        wait_for_saving()
         first.signal(:kill)
       }
     }
@@ -154,12 +157,12 @@ test "help in one window counts in another that has picked up the same attempt" 
   on_machine(() => {
     first = open_window("gentle 1")
     press(first, "1v ", ["moves 1"])
-    wait(1s)
+    wait_for_saving()
 
     second = open_window("", [picked_up])
     press(first, "h", ["Hint:"])
     press(first, each("", "r"), [])
-    wait(1s)
+    wait_for_saving()
     press(second, "u{short_way}", ["You had help."])
   })
 }
@@ -171,7 +174,7 @@ test "a restart can be taken back after the game has ended, and that's saved too
     if each(true, false) {
       quit(first)
     } else {
-      wait(1s)
+      wait_for_saving()
       first.signal(:kill)
     }
 
@@ -188,12 +191,12 @@ test "help in another window, on either side of a restart, comes back with it" w
     (is_shared_before, keys) = (each(true, false), each("u", "ru"))
     press(first, "1v ", ["moves 1"])
     if not is_shared_before { press(first, "r", ["Restarted."]) }
-    wait(1s)
+    wait_for_saving()
 
     second = open_window("", [picked_up])
     if is_shared_before { press(first, "r", ["Restarted."]) }
     press(second, "h", ["Hint:"])
-    wait(1s)
+    wait_for_saving()
     press(first, keys, ["moves 1", "Took back the restart."])
     press(first, "u{short_way}", ["You had help."])
   })
@@ -203,32 +206,32 @@ test "help after a restart isn't help in a window that plays on from before it" 
   on_machine(() => {
     first = open_window("gentle 1")
     press(first, "1v ", ["moves 1"])
-    wait(1s)
+    wait_for_saving()
 
     second = open_window("", [picked_up])
     press(first, "rh", ["Hint:"])
-    wait(1s)
+    wait_for_saving()
     press(second, "u{short_way}", ["You did it alone."])
   })
 }
 
-test "a second restart, in either window, doesn't hide a hint in the other" with scenarios {
+test "a second restart, in either window, doesn't hide the other's hint" with scenarios {
   on_machine(() => {
     first = open_window("gentle 1")
     press(first, "{opening}r", ["Restarted."])
-    wait(1s)
+    wait_for_saving()
 
     second = open_window("gentle 1", [picked_up])
     press(each(first, second), "r", ["Restarted."])
-    wait(1s)
+    wait_for_saving()
     press(second, "h", ["Hint:"])
-    wait(1s)
+    wait_for_saving()
     press(first, "u{the_rest}", ["You had help."])
     press(first, "b", ["alone - with help 8"])
   })
 }
 
-test "nor does a restart at move 0 with nothing to take back" with scenarios {
+test "a restart that changes nothing doesn't hide a hint in another window" with scenarios {
   on_machine(() => {
     earlier = open_window("gentle 1")
     press(earlier, "1v u", ["Took back a move."])
@@ -237,32 +240,32 @@ test "nor does a restart at move 0 with nothing to take back" with scenarios {
     (first, second) = (open_window("gentle 1"), open_window("gentle 1"))
     press(first, "r", ["Choose a cart"])
     press(second, "h", ["Hint:"])
-    wait(1s)
+    wait_for_saving()
     press(first, short_way, ["You had help."])
     press(first, "b", ["alone - with help 8"])
   })
 }
 
-test "a restart at move 0 washes out another window's help, though not in that one" with scenarios {
+test "a restart at move 0 washes out shared help, but only in its own window" with scenarios {
   on_machine(() => {
     first = open_window("gentle 1")
     press(first, "1v u", ["Took back a move."])
-    wait(1s)
+    wait_for_saving()
 
     second = open_window("gentle 1", [picked_up])
     press(second, "h", ["Hint:"])
-    wait(1s)
+    wait_for_saving()
     press(first, "r", ["Choose a cart"])
     quit(first)
 
     press(open_window("gentle 1"), short_way, ["You did it alone."])
-    wait(1s)
+    wait_for_saving()
     press(second, short_way, ["You had help."])
     press(second, "b", ["alone 8 with help 8"])
   })
 }
 
-test "a kill loses at most the last move that was shown, however fast they come" with scenarios {
+test "a kill loses at most the last move that was shown, however fast moves come" with scenarios {
   on_machine(() => {
     window = open_window("gentle 1")
     set_disk_fault(:slow(10ms))
@@ -279,7 +282,7 @@ test "a damaged book is set aside, and the screen says so" with scenarios {
   on_machine(() => {
     var window = open_window("gentle 1")
     press(window, "1v 3^ ^", ["moves 3"])
-    wait(1s)
+    wait_for_saving()
 
     saved = read_file_bytes("carts/book") else panic("nothing was saved")
     half = saved[..saved.size / 2]
@@ -305,7 +308,7 @@ test "damage during play costs no jam or score" with scenarios {
     window = open_window("gentle 1")
     press(window, "{short_way}n", ["Jam 2"])
     press(window, "2v ", ["moves 1"])
-    wait(1s)
+    wait_for_saving()
 
     write_file("carts/book", "spoilt")
     press(window, "u", ["The book was damaged and has been set aside."])
@@ -320,13 +323,13 @@ test "a window puts back what's missing from the book that another has begun" wi
   on_machine(() => {
     (first, second) = (open_window("gentle 1"), open_window("gentle 2"))
     press(second, "2v ", ["moves 1"])
-    wait(1s)
+    wait_for_saving()
     press(first, short_way, ["A new best!"])
-    wait(1s)
+    wait_for_saving()
 
     write_file("carts/book", "spoilt")
     press(second, "u", ["set aside"])
-    wait(1s)
+    wait_for_saving()
     press(first, "b", [both_jams])
     for window in [first, second] { quit(window) }
     press(open_window(""), "b", [both_jams])
@@ -345,11 +348,11 @@ test "any key puts a missing book back, unless it quits" with scenarios {
       ("?", "qq", true),
     )
     press(window, "1v {earlier}", ["moves 1"])
-    wait(1s)
+    wait_for_saving()
 
     saved = read_file_bytes("carts/book") else panic("nothing was saved")
     main_host().run_function(() => io.remove_tree("carts") catch _ { panic("it's still there") })
-    wait(5s)
+    wait(5s)  // Time alone mustn't put it back.
     window.type_text(keys)
     expect window.wait_for_exit(5s) is not none
     expect read_file_bytes("carts/book") == if is_put_back { some(saved) } else { none }
@@ -375,11 +378,11 @@ test "a save that failed is made once it can be, and doesn't replace later play"
     (first, second) = (open_window("gentle 1"), open_window("gentle 1"))
     set_disk_fault(:full)
     press(first, short_way, ["A new best!", not_saved])
-    wait(100ms)
+    wait(100ms)  // so that the second window plays later
     press(second, "1v ", ["moves 1", not_saved])
 
     set_disk_fault(:ok)
-    wait(3s)
+    wait(3s)  // Each window tries again every second.
     for window in [first, second] {
       expect not screen(window).contains(not_saved)
       window.signal(:kill)
@@ -389,11 +392,11 @@ test "a save that failed is made once it can be, and doesn't replace later play"
   })
 }
 
-test "what couldn't be put back is tried again on quitting" with scenarios {
+test "jams that couldn't be put back in the book are tried again on quitting" with scenarios {
   on_machine(() => {
     window = open_window("gentle 1")
     press(window, short_way, ["A new best!"])
-    wait(1s)
+    wait_for_saving()
 
     write_file("carts/book", "spoilt")
     set_disk_fault(:full)
@@ -408,7 +411,7 @@ test "keys don't wait for a window that keeps the lock" with scenarios {
   on_machine(() => {
     window = open_window("gentle 1")
     press(window, "1v ", ["moves 1"])
-    wait(1s)
+    wait_for_saving()
 
     main_host().run_function(() => {
       _lock = io.lock("carts/") catch _ { panic("it's still locked") }
@@ -425,11 +428,11 @@ test "keys don't wait for a window that keeps the lock" with scenarios {
 
 const behind = "Saving is behind"
 
-test "whatever the disk is slow at, and however fast keys come, none waits long" with scenarios {
+test "no key waits long, whatever the disk is slow at and however fast keys come" with scenarios {
   on_machine(() => {
     window = open_window("gentle 1")
     press(window, "4^ ", ["moves 1"])
-    wait(1s)
+    wait_for_saving()
 
     set_disk_fault(each(DiskFault.slow(40ms), :slow(90ms), :slow(1s), :stalled("carts/book")))
     (gap, moves) = (each(0ms, 30ms, 300ms), each(3, 12))
@@ -462,23 +465,24 @@ test "a key that comes late in a slow save still looks at the book" with scenari
   on_machine(() => {
     window = open_window("gentle 1")
     press(window, "1v ", ["moves 1"])
-    wait(1s)
+    wait_for_saving()
 
     set_disk_fault(:slow(1s))
     press(window, "u", ["moves 0"])
-    wait(1s)
+    until_mid_save = 1s
+    wait(until_mid_save)
     write_file("carts/book", "spoilt")
     window.type_text("x")
-    wait(10s)
+    wait(10s)  // for that save to end, and the next update
     expect screen(window).contains("set aside")
   })
 }
 
-test "a slow save doesn't keep back the help that it has read of" with scenarios {
+test "a window hears of another's help while its own slow save is under way" with scenarios {
   on_machine(() => {
     first = open_window("gentle 1")
     press(first, "1v ", ["moves 1"])
-    wait(1s)
+    wait_for_saving()
 
     // The hint is saved while the first window waits for the lock, so it has missed that key.
     second = open_window("", [picked_up])
@@ -486,7 +490,8 @@ test "a slow save doesn't keep back the help that it has read of" with scenarios
     second.type_text("h")
     wait(100ms)
     first.type_text("u")
-    wait(1s)
+    until_it_has_the_lock = 1s
+    wait(until_it_has_the_lock)
     press(first, short_way, ["You had help."])
   })
 }
@@ -510,12 +515,12 @@ const unsaved = "carts: the book wasn't saved"
 
 fn has_printed(window: HostProcess, text: Str) -> Bool { window.terminal_output().contains(text) }
 
-test "however it's quit, and whenever, it waits a minute for saving and no longer" with scenarios {
+test "quitting waits a minute for saving and no longer, by any key at any time" with scenarios {
   set_time_limit(120s)
   on_machine(() => {
     window = open_window("gentle 1")
     press(window, "1v ", ["moves 1"])
-    wait(1s)
+    wait_for_saving()
 
     // Two saves are left, and each has two syncs.
     sync = each(100ms, 2s, 14s, 40s)
@@ -537,11 +542,11 @@ test "however it's quit, and whenever, it waits a minute for saving and no longe
   })
 }
 
-test "Ctrl-C gives up the wait at once, and no other key does" with scenarios {
+test "Ctrl-C gives up the wait for saving at once, and no other key does" with scenarios {
   on_machine(() => {
     window = open_window("gentle 1")
     press(window, "1v ", ["moves 1"])
-    wait(1s)
+    wait_for_saving()
 
     set_disk_fault(each(DiskFault.slow(20s), :stalled("carts/book")))
     (key, status) = each(("q", 0), ("\x03", 130))
@@ -553,7 +558,7 @@ test "Ctrl-C gives up the wait at once, and no other key does" with scenarios {
   })
 }
 
-test "a signal gives saving five seconds, even during that wait" with scenarios {
+test "a signal gives saving five seconds, even once the game has been quit" with scenarios {
   on_machine(() => {
     window = open_window("gentle 1")
     sync = each(2s, 20s)
@@ -578,7 +583,7 @@ test "quitting doesn't wait for a save that fails, and prints the reason" with s
   })
 }
 
-test "with no home folder either, it says from the start that nothing is saved" with scenarios {
+test "without CARTS_HOME or HOME, the screen says at once that nothing is saved" with scenarios {
   scenarios.run(main.main, autostart: false, () => quit(open_window("gentle 1", [not_saved])))
 }
 
@@ -601,7 +606,7 @@ test "no kill, power cut or disk fault during play costs what was saved before" 
     window = open_window("gentle 1")
     simulate(() => {
       window.type_text("1\x1b[B ")
-      wait(1s)
+      wait_for_saving()
       window.signal(:kill)
     })
 
@@ -630,14 +635,15 @@ test "the open book keeps its lines, but Enter opens a jam as it is now" with sc
   on_machine(() => {
     first = open_window("gentle 1")
     press(first, "1v b", ["at move 1"])
-    wait(1s)
+    wait_for_saving()
 
     second = open_window("gentle 1")
     press(second, "3^ ^", ["moves 3"])
     quit(second)
 
     press(first, "v", [])
-    wait(1s)
+    until_the_key_has_acted = 1s
+    wait(until_the_key_has_acted)
     expect screen(first).contains("gentle 1 shortest 8 alone - with help - at move 1")
     press(first, "\r", ["moves 3", picked_up])
   })
@@ -647,9 +653,9 @@ test "two windows that each begin a jam afresh don't share help" with scenarios 
   on_machine(() => {
     (first, second) = (open_window("gentle 1"), open_window("gentle 1"))
     press(second, "h", ["Hint:"])
-    wait(1s)
+    wait_for_saving()
     press(first, short_way, ["You did it alone. A new best!"])
-    wait(1s)
+    wait_for_saving()
     press(second, short_way, ["You had help. A new best!"])
     press(second, "b", ["alone 8 with help 8"])
   })
@@ -659,12 +665,12 @@ test "help in another window doesn't change a victory that's on the screen" with
   on_machine(() => {
     first = open_window("gentle 1")
     press(first, opening, ["moves 3"])
-    wait(1s)
+    wait_for_saving()
 
     second = open_window("gentle 1", [picked_up])
     press(first, the_rest, ["You did it alone. A new best!"])
     press(second, "h", ["Hint:"])
-    wait(1s)
+    wait_for_saving()
     press(first, "b", ["alone 8 with help - at move 3"])
     press(first, "b", ["You did it alone. A new best!"])
     press(first, "u4^^^", ["You had help. A new best!"])
@@ -675,7 +681,7 @@ test "a move in another window doesn't make this one's restart final" with scena
   on_machine(() => {
     first = open_window("gentle 1")
     press(first, "{opening}r", ["Restarted."])
-    wait(1s)
+    wait_for_saving()
 
     second = open_window("gentle 1", [picked_up])
     press(second, "4^ ", ["moves 1"])

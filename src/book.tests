@@ -4,7 +4,7 @@ import ./samples { Play, book_of, courier_entry, courier_puzzle }
 
 const jam_count = 3
 
-test "it has each jam's last attempt and best scores, in whatever order they arrive" (
+test "the book has each jam's last attempt and best scores, in whatever order they arrive" (
   plays: List<Play>,
   arrivals: List<u8>,
 ) {

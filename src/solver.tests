@@ -11,7 +11,7 @@ test "a cart that could leave stays to carry flowers between the others" {
     and plain.search(courier_jam()) == :shortest(6)
 }
 
-test "it's a dead end once that cart has left" {
+test "a jam is a dead end once the cart that has to carry flowers has left" {
   var crossing = courier_jam()
   crossing.leave(1)
   expect solve(crossing, ample) == :dead_end

@@ -209,7 +209,7 @@ test "holding h leaves an answer with no move on the screen, and doesn't search 
   expect render(edit session, edit state).contains(answer) and state.job is none
 }
 
-test "the screen says what it's waiting for, and that Esc calls that off" {
+test "the screen says what it's waiting for, and that Esc calls the wait off" {
   (key, message) = each(
     ("h", "Looking for a way out… Esc calls it off."),
     ("n", "Wedging carts into a gentle jam… Esc calls it off."),
@@ -228,7 +228,7 @@ test "Esc calls off a search, though a rolling cart has been put back" {
   expect screen_after("1>> h\x1bh") == screen_after("1>> h")
 }
 
-test "any other command calls off a search, and does what it usually does" {
+test "a command other than h calls off a search, and does what it usually does" {
   key = each(
     "1",
     "9",
@@ -335,7 +335,7 @@ test "Esc calls off a new jam, and leaves even a rolling cart as it was" {
   expect type_keys(edit state, "n").contains("Jam 2 · gentle")
 }
 
-test "any other command does nothing while a jam is being made, or later" {
+test "while a jam is being made, only Esc, n, + and - act, and no key is kept for later" {
   key = each("1", "\t", ">", " ", "\r", "u", "\x7f", "r", "?", "h", "hh1", "b")
   expect screen_after("1>> 2<n{key}") == screen_after("n")
 }
@@ -411,7 +411,7 @@ test "a move, help, or an undo or restart that changes something, is written in 
   expect attempts(state) == [(1, moves)]
 }
 
-test "nothing else is" {
+test "a key that makes no move and shows no help isn't written in the book" {
   var state = courier_app()
   _ = type_keys(
     edit state,
@@ -529,7 +529,7 @@ test "the book has a line for each jam, and counts those that were cleared" {
   )
 }
 
-test "the longest line fits" {
+test "the book's longest line fits" {
   var book = Book.new()
   for had_help in [false, true] {
     book.add(courier_entry(courier_solution(detours: 500), 1, had_help, u32.max_value()))

@@ -8,7 +8,7 @@ import /src/entry { Attempt, Entry }
 import /src/game { Game }
 import /src/generator { Puzzle }
 import /src/solver
-import ./window { interrupt, run_program, wait_for }
+import ./window { press_timed, run_program, wait_for }
 
 fn play_slow_jam(terminal: net.Conn, edit screen: tui.Pane) {
   wait_for(terminal, edit screen, "Jam 114 · gridlock", patience: 60s)
@@ -41,20 +41,20 @@ fn save_large_book() {
 
 fn play_with_large_book(terminal: net.Conn, edit screen: tui.Pane) {
   wait_for(terminal, edit screen, "Jam 2000 · gridlock · shortest 20 · moves 19", patience: 1s)
-  for moves in reverse 10..19 { interrupt(terminal, edit screen, "u", "moves {moves}") }
-  interrupt(terminal, edit screen, "r", "Restarted. Press u to take that back.")
-  interrupt(terminal, edit screen, "u", "moves 10")
+  for moves in reverse 10..19 { press_timed(terminal, edit screen, "u", "moves {moves}") }
+  press_timed(terminal, edit screen, "r", "Restarted. Press u to take that back.")
+  press_timed(terminal, edit screen, "u", "moves 10")
 
-  interrupt(
+  press_timed(
     terminal,
     edit screen,
     "b",
     "2,000 jams cleared · 2,000 cleared alone in their shortest",
   )
-  interrupt(terminal, edit screen, "\x1b[B".repeat(30), "▶ gridlock 1970 ")
-  interrupt(terminal, edit screen, "\x1b[F", "▶ gridlock 1 ")
-  interrupt(terminal, edit screen, "\r", "Jam 1 · gridlock · shortest 20 · moves 19")
-  interrupt(terminal, edit screen, "n", "Jam 2 · gridlock · shortest 20 · moves 19")
+  press_timed(terminal, edit screen, "\x1b[B".repeat(30), "▶ gridlock 1970 ")
+  press_timed(terminal, edit screen, "\x1b[F", "▶ gridlock 1 ")
+  press_timed(terminal, edit screen, "\r", "Jam 1 · gridlock · shortest 20 · moves 19")
+  press_timed(terminal, edit screen, "n", "Jam 2 · gridlock · shortest 20 · moves 19")
 }
 
 fn main() {

@@ -5,7 +5,7 @@ import io
 import net
 import extra/tui
 import ./typing { with_arrows }
-import ./window { expect_silence, interrupt, run_program, shows, wait_for }
+import ./window { expect_silence, press_timed, run_program, shows, wait_for }
 
 // Runs the program with an empty book.
 fn run<E>(
@@ -46,37 +46,37 @@ fn reach_long_position(terminal: net.Conn, edit screen: tui.Pane) {
 
 fn start_long_search(terminal: net.Conn, edit screen: tui.Pane) {
   reach_long_position(terminal, edit screen)
-  interrupt(terminal, edit screen, "h", "Looking for a way out")
+  press_timed(terminal, edit screen, "h", "Looking for a way out")
 }
 
 fn start_slow_jam(terminal: net.Conn, edit screen: tui.Pane) {
   wait_for(terminal, edit screen, "Jam 113 · gridlock")
-  interrupt(terminal, edit screen, "n", "Wedging carts")
+  press_timed(terminal, edit screen, "n", "Wedging carts")
 }
 
 fn call_off_then_run_the_search_out(terminal: net.Conn, edit screen: tui.Pane) {
   start_long_search(terminal, edit screen)
   board = screen.frame(0).text().cut_text("Looking").0
-  interrupt(terminal, edit screen, "\x1b", "Cart 4")
+  press_timed(terminal, edit screen, "\x1b", "Cart 4")
   expect_silence(terminal, edit screen, 2s)
   if not screen.frame(0).text().starts_with(board) { panic("Esc changed the board") }
 
-  interrupt(terminal, edit screen, "h", "Looking for a way out")
+  press_timed(terminal, edit screen, "h", "Looking for a way out")
   wait_for(terminal, edit screen, "The search ran out after 2,000,000 positions", patience: 60s)
 }
 
 fn undo_then_repeat_h_during_searches(terminal: net.Conn, edit screen: tui.Pane) {
   start_long_search(terminal, edit screen)
-  interrupt(terminal, edit screen, "u", "Took back a move.")
+  press_timed(terminal, edit screen, "u", "Took back a move.")
   expect_silence(terminal, edit screen, 2s)
   wait_for(terminal, edit screen, "moves 29")
 
-  interrupt(terminal, edit screen, "uh", "Looking for a way out")
+  press_timed(terminal, edit screen, "uh", "Looking for a way out")
   terminal.add("hh".bytes)
   hint = "Hint: roll cart 3 left through its gate. 17 to go; h plays it."
   wait_for(terminal, edit screen, hint, patience: 60s)
   wait_for(terminal, edit screen, "moves 28")
-  interrupt(terminal, edit screen, "h", "Cart 3 rolls away with 1 rose.")
+  press_timed(terminal, edit screen, "h", "Cart 3 rolls away with 1 rose.")
   wait_for(terminal, edit screen, "moves 29")
 }
 
@@ -84,11 +84,11 @@ fn call_off_a_new_jam(terminal: net.Conn, edit screen: tui.Pane) {
   wait_for(terminal, edit screen, "Jam 113 · gridlock")
   terminal.add("1\x1b[C ".bytes)
   wait_for(terminal, edit screen, "Swapped iris for lily with cart 3.")
-  interrupt(terminal, edit screen, "n", "Wedging carts")
-  interrupt(terminal, edit screen, "\x1b", "Cart 1")
+  press_timed(terminal, edit screen, "n", "Wedging carts")
+  press_timed(terminal, edit screen, "\x1b", "Cart 1")
   expect_silence(terminal, edit screen, 4s)
   if not shows(screen, "Jam 113") or not shows(screen, "moves 1") { panic("Esc lost the game") }
-  interrupt(terminal, edit screen, "u", "Took back a move.")
+  press_timed(terminal, edit screen, "u", "Took back a move.")
 }
 
 fn call_off_then_wait_for_the_jam(terminal: net.Conn, edit screen: tui.Pane) {
@@ -103,11 +103,11 @@ fn type_during_a_new_jam(terminal: net.Conn, edit screen: tui.Pane) {
 
   // The emulator forgets what it showed, so that only a redraw can bring the message back.
   screen = tui.Pane.new(80, 24, 0)
-  interrupt(terminal, edit screen, "\x0c", "Wedging carts")
+  press_timed(terminal, edit screen, "\x0c", "Wedging carts")
   _ = Exec.resize(terminal, 10, 40)
-  interrupt(terminal, edit screen, "", "The crossing needs")
+  press_timed(terminal, edit screen, "", "The crossing needs")
   _ = Exec.resize(terminal, 24, 80)
-  interrupt(terminal, edit screen, "", "Wedging carts")
+  press_timed(terminal, edit screen, "", "Wedging carts")
 
   wait_for(terminal, edit screen, "Jam 114 · gridlock · shortest 19 · moves 0", patience: 60s)
   expect_silence(terminal, edit screen, 500ms)

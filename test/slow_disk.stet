@@ -6,7 +6,7 @@ import settings
 import tasks
 import extra/tui
 import ./typing { short_way, with_arrows }
-import ./window { interrupt, run_command, shows, wait_for }
+import ./window { press_timed, run_command, shows, wait_for }
 
 // A key may wait for 200 ms, and strace and the other scripts add to that. src/autosave.tests has
 // the exact limit.
@@ -43,7 +43,7 @@ fn expect_saved(moves: Int) {
 
 fn make_four_moves(terminal: net.Conn, edit screen: tui.Pane) {
   wait_for(terminal, edit screen, "moves 0", patience: 30s)
-  interrupt(terminal, edit screen, "1\x1b[B ", "moves 1", about_a_quarter_second)
+  press_timed(terminal, edit screen, "1\x1b[B ", "moves 1", about_a_quarter_second)
   _ = tasks.sleep(100ms)
   for (key, text) in [
     ("3", "Cart 3"),
@@ -53,7 +53,7 @@ fn make_four_moves(terminal: net.Conn, edit screen: tui.Pane) {
     ("4\x1b[A ", "moves 4"),
     ("h", "Hint:"),
   ] {
-    interrupt(terminal, edit screen, key, text, about_a_quarter_second)
+    press_timed(terminal, edit screen, key, text, about_a_quarter_second)
   }
 
   if not shows(screen, behind) { panic("it didn't say that saving is behind") }
@@ -76,7 +76,7 @@ fn share_help_with_slow_window(terminal: net.Conn, edit screen: tui.Pane) {
   })
 
   _ = tasks.sleep(2s)
-  interrupt(terminal, edit screen, "u", "Took back the restart.", about_a_quarter_second)
+  press_timed(terminal, edit screen, "u", "Took back the restart.", about_a_quarter_second)
   terminal.add(with_arrows(short_way.trim_prefix("1v ")).bytes)
   wait_for(terminal, edit screen, "You had help.")
 }

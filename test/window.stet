@@ -7,7 +7,7 @@ import tasks
 import extra/tui
 import ./typing { squeezed }
 
-// How long a key may take to act during a wait.
+// How long a key may take to act, even during a wait.
 const promptly = 250ms
 
 pub fn shows(screen: tui.Pane, text: Str) -> Bool {
@@ -23,7 +23,7 @@ pub fn wait_for(terminal: net.Conn, edit screen: tui.Pane, text: Str, patience: 
 }
 
 // Types the keys, and fails unless the screen then shows `text` promptly.
-pub fn interrupt(
+pub fn press_timed(
   terminal: net.Conn,
   edit screen: tui.Pane,
   keys: Str,

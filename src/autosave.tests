@@ -1,47 +1,14 @@
 // These tests run copies of the whole program, in windows on a simulated machine.
 import io
-import extra/tui
 import server/scenarios {
-  DiskFault, HostProcess, becomes_true, main_host, read_file_bytes, set_disk_fault, start_command,
-  wait, write_file,
+  DiskFault, becomes_true, main_host, read_file_bytes, set_disk_fault, wait, write_file,
 }
-import /test/typing { long_way, opening, short_way, squeezed, the_rest, with_arrows }
+import /test/typing { long_way, opening, short_way, the_rest }
+import ./machine {
+  has_printed, not_saved, on_machine, open_window, press, quit, screen, wait_for_saving,
+}
 import ./main
-
-fn on_machine(scene: fn()) {
-  scenarios.run(main.main, autostart: false, settings: ["CARTS_HOME=carts"], scene)
-}
-
-// What's on the screen, with a single space between words.
-fn screen(window: HostProcess) -> Text {
-  var pane = tui.Pane.new(80, 24, 0)
-  _ = pane.push(window.terminal_output().bytes)
-  squeezed(pane.frame(0).text())
-}
-
-// Types the keys, in which < > ^ and v are the arrows, and waits until all these texts are shown.
-fn press(window: HostProcess, keys: Str, texts: [Str]) {
-  window.type_text(with_arrows(keys))
-  _ = becomes_true(5s, () => texts.all(text => screen(window).contains(text)))
-  for text in texts { expect screen(window).contains(text) }
-}
-
-fn open_window(arguments: Str, texts: [Str] = []) -> HostProcess {
-  window = start_command(arguments, has_terminal: true)
-  press(window, "", ["Flower Carts"])
-  for text in texts { expect screen(window).contains(text) }
-  window
-}
-
-fn quit(window: HostProcess) {
-  window.type_text("q")
-  expect window.wait_for_exit(5s) == 0
-}
-
-// Nothing on the screen says that a play has reached the disk, but this is ample on a quick one.
-fn wait_for_saving() { wait(1s) }
-
-const picked_up = "Picked up where you left off."
+import ./session { picked_up }
 
 test "a jam comes back with every undo, however the game ended" with scenarios {
   on_machine(() => {
@@ -359,8 +326,6 @@ test "any key puts a missing book back, unless it quits" with scenarios {
   })
 }
 
-const not_saved = "isn't being saved"
-
 test "play goes on if CARTS_HOME names a file, which is left alone" with scenarios {
   on_machine(() => {
     write_file("carts", "notes")
@@ -512,8 +477,6 @@ test "quitting on a slow disk waits for the moves to be saved, and says so" with
 }
 
 const unsaved = "carts: the book wasn't saved"
-
-fn has_printed(window: HostProcess, text: Str) -> Bool { window.terminal_output().contains(text) }
 
 test "quitting waits a minute for saving and no longer, by any key at any time" with scenarios {
   set_time_limit(120s)

@@ -1,45 +1,13 @@
-// A Session runs the view with no terminal.
-import /test/typing { opening, short_way, squeezed, the_rest, with_arrows }
+// What the screen shows.
+import /test/typing { opening, short_way, squeezed, the_rest }
 import ./book { Book }
 import ./generator { Puzzle }
 import ./jam { Jam }
 import ./rating { Rating }
 import ./samples { cart_at, courier_entry, courier_jam, courier_puzzle, courier_solution }
-
-fn courier_app() -> App { App.new(courier_puzzle()) }
-
-fn render(
-  edit session: ui.Session,
-  edit state: App,
-  finished: Finished? = none,
-  book: Condition = Condition {},
-) -> Text {
-  session
-    .render((edit provider) => with ui.View = edit provider { show(edit state, finished, book) })
-    .text()
-}
-
-fn do_job(state: App) -> Finished? { jobs.run(try state.job) }
-
-// Types these keys, in which < > ^ and v are the arrows, and returns what's on the screen. At each
-// period, and at the end, the player waits for a hint or a new jam.
-fn type_keys(edit state: App, keys: Str) -> Text {
-  var session = ui.Session.new((page_width, page_height))
-  for burst in keys.split('.') {
-    session.send_keys(with_arrows(burst), uses_alt: false)
-    _ = render(edit session, edit state)
-    finished = do_job(state)
-    _ = render(edit session, edit state, finished)
-    session.advance(1s)
-    _ = render(edit session, edit state, finished)
-  }
-
-  render(edit session, edit state)
-}
-
-fn screen_after(keys: Str) -> Text {
-  var state = courier_app()
-  type_keys(edit state, keys)
+import ./session {
+  attempts, courier_app, detour, do_job, expect_after, gentle_app, has_had_help, new_session,
+  no_move, picked_up, render, reopened, scores, screen_after, solution, type_keys,
 }
 
 test "a swap is announced while the cart rolls, and made when it stops" {
@@ -204,7 +172,7 @@ test "holding h leaves an answer with no move on the screen, and doesn't search 
   var state = App.new(courier_puzzle(), max_hint_positions: limit)
   expect type_keys(edit state, "2<<<h").contains(answer)
 
-  var session = ui.Session.new((page_width, page_height))
+  var session = new_session()
   session.send_keys("hhh")
   expect render(edit session, edit state).contains(answer) and state.job is none
 }
@@ -255,7 +223,7 @@ test "a command other than h calls off a search, and does what it usually does" 
 
 test "keys that arrive with an answer belong to the wait, since it hasn't been drawn" {
   (asking, keys) = (each("h", "n"), each("h", "hh", "u", "1", "n", "\x1b", "\x1bh"))
-  var state = courier_app(), session = ui.Session.new((page_width, page_height))
+  var state = courier_app(), session = new_session()
   session.send_keys("1\x1b[C {asking}")
   _ = render(edit session, edit state)
 
@@ -267,7 +235,7 @@ test "keys that arrive with an answer belong to the wait, since it hasn't been d
 }
 
 test "the very next h plays a hint that has been drawn" {
-  var state = courier_app(), session = ui.Session.new((page_width, page_height))
+  var state = courier_app(), session = new_session()
   session.send_keys("h")
   _ = render(edit session, edit state)
   finished = do_job(state)
@@ -279,7 +247,7 @@ test "the very next h plays a hint that has been drawn" {
 }
 
 test "an answer is taken even if it comes in the frame that took the one before" {
-  var state = courier_app(), session = ui.Session.new((page_width, page_height))
+  var state = courier_app(), session = new_session()
   session.send_keys("h")
   _ = render(edit session, edit state)
   finished = do_job(state)
@@ -293,7 +261,7 @@ test "an answer is taken even if it comes in the frame that took the one before"
 }
 
 test "a hint that's found while the window is too small isn't played unseen" {
-  var state = courier_app(), session = ui.Session.new((page_width, page_height))
+  var state = courier_app(), session = new_session()
   session.send_keys("h")
   _ = render(edit session, edit state)
   finished = do_job(state)
@@ -303,7 +271,7 @@ test "a hint that's found while the window is too small isn't played unseen" {
     session.advance(1s)
   }
 
-  session.resize((page_width, page_height))
+  session.resize((80, 23))
   session.send_keys("h")
   expect render(edit session, edit state, finished).contains("Hint:")
   expect state.game.moves_made() == 0
@@ -363,7 +331,7 @@ test "? shows the rules, and the next key only closes them" {
 test "Shift-Tab closes the rules" { expect screen_after("?\x1b[Z") == screen_after("") }
 
 test "any key closes the rules, unless it's for the terminal" (key: tui.Key, mods: tui.Mods) {
-  var state = courier_app(), session = ui.Session.new((page_width, page_height))
+  var state = courier_app(), session = new_session()
   _ = type_keys(edit state, "1>>")
   playing = copy state
   _ = type_keys(edit state, "?")
@@ -376,7 +344,7 @@ test "any key closes the rules, unless it's for the terminal" (key: tui.Key, mod
 }
 
 test "the rules don't take Ctrl-C, Ctrl-L or Ctrl-Z" {
-  var state = courier_app(), session = ui.Session.new((page_width, page_height))
+  var state = courier_app(), session = new_session()
   key = each("\x03", "\x0c", "\x1a")
   session.send_keys("?{key}")
   _ = render(edit session, edit state)
@@ -386,21 +354,6 @@ test "the rules don't take Ctrl-C, Ctrl-L or Ctrl-Z" {
 test "a rolling cart's swap is still announced after a key is refused" {
   screen = screen_after("1>> 2<< 1<<<")
   expect screen.contains("Cart 1 can't leave") and screen.contains("and swap lily for iris")
-}
-
-const solution = "1>> 2<< 1<< <2<3<"
-const detour = "3> < "
-
-// Each jam in the book, most recently played first, as its number and its latest attempt's moves.
-fn attempts(state: App) -> List<(u32, Size)> {
-  state.keeper.book.most_recent_first().map(each => (each.puzzle.number, each.latest.moves.size))
-}
-
-fn has_had_help(state: App) -> Bool { state.keeper.has_had_help(state.game.puzzle) }
-
-fn scores(state: App) -> (Size?, Size?) {
-  kept = state.keeper.book.entry_for(state.game.puzzle) else panic("it isn't in the book")
-  (kept.best_alone?.size, kept.best_with_help?.size)
 }
 
 test "a move, help, or an undo or restart that changes something, is written in the book" {
@@ -448,15 +401,12 @@ test "a search that was called off, or ran out, isn't help" {
   expect type_keys(edit state, solution).contains("You did it alone.")
 }
 
-// The same jam, as another run of the game would open it.
-fn reopened(state: App) -> App { App.new(state.game.puzzle, state.keeper.book) }
-
 test "an unfinished attempt comes back with its undo, and with nothing chosen or showing" {
   var state = courier_app()
   _ = type_keys(edit state, "1>> 2<< {each("", "1<", "h", "u", "uu", "r")}")
 
   var later = reopened(state)
-  expect type_keys(edit later, "").contains("Picked up where you left off.")
+  expect type_keys(edit later, "").contains(picked_up)
   expect later.game == state.game and has_had_help(later) == has_had_help(state)
   expect later.selected is none and later.shown_carts() == later.game.crossing.carts
   expect later.keeper.book == state.keeper.book
@@ -481,7 +431,7 @@ test "n, + and - come back to a jam in the book, without making it again" {
   _ = type_keys(edit state, "h.h")
 
   var later = App.new(generator.generate(from, 0), state.keeper.book)
-  expect type_keys(edit later, key).contains("Picked up where you left off.")
+  expect type_keys(edit later, key).contains(picked_up)
   expect later.game == state.game and has_had_help(later)
 }
 
@@ -554,7 +504,7 @@ test "Up and Down scroll the book and stop at its ends, and Enter opens the jam"
 
   screen = type_keys(edit state, "\r")
   expect screen.contains("Jam {number} · gentle · shortest 6 · moves 1")
-  expect screen.contains("Picked up where you left off.")
+  expect screen.contains(picked_up)
   expect attempts(state) == attempts(app_with_jams(30))
 }
 
@@ -572,7 +522,7 @@ test "an empty book says so, and has nothing to open" {
 }
 
 test "the game can be quit from the book" {
-  var state = app_with_jams(each(0, 3)), session = ui.Session.new((page_width, page_height))
+  var state = app_with_jams(each(0, 3)), session = new_session()
   session.send_keys("b{each("q", "\x03")}")
   _ = render(edit session, edit state)
   expect session.has_quit()
@@ -598,14 +548,14 @@ test "trouble with the book is shown beside any message, and in the open book" {
       "set aside. The new one isn't being saved.",
     ),
   )
-  var state = courier_app(), session = ui.Session.new((page_width, page_height))
+  var state = courier_app(), session = new_session()
   usual = type_keys(edit state, each("", "h", "1>> 2<< 1<<<", solution, "b", "1> b"))
-  screen = render(edit session, edit state, book: book)
+  screen = render(edit session, edit state, condition: book)
   expect screen.contains(warning) and usual.lines().all(line => screen.contains(line))
 }
 
 test "a warning doesn't hide any of a message that takes three rows" {
-  var session = ui.Session.new((page_width, page_height))
+  var session = new_session()
   screen = session
     .render((edit provider) => with ui.View = edit provider {
       footer("one\ntwo\nthree", 5, Condition { saving: :failing })
@@ -616,14 +566,6 @@ test "a warning doesn't hide any of a message that takes three rows" {
 
 const restarted = "Restarted. Press u to take that back."
 const took_back = "Took back the restart."
-const no_move = "There's no move to take back."
-
-fn gentle_app() -> App { App.new(generator.generate(:gentle, 1)) }
-
-fn expect_after(edit state: App, keys: Str, texts: [Str]) {
-  screen = squeezed(type_keys(edit state, keys))
-  for text in texts { expect screen.contains(text) }
-}
 
 test "u takes back a restart, and then goes on through the moves" {
   var state = gentle_app()
@@ -722,7 +664,7 @@ test "a restart comes back with its jam, and with any help" {
   _ = type_keys(edit state, each("1>> r", "1>> rr", "h.hr", "1>> rh", "1>> rh.r", "{solution}rh"))
 
   var later = reopened(state)
-  expect_after(edit later, "", ["moves 0", "Picked up where you left off."])
+  expect_after(edit later, "", ["moves 0", picked_up])
   if each(true, false) { expect_after(edit later, "r", [restarted]) }
   expect type_keys(edit later, "u") == type_keys(edit state, "u")
   expect later.game == state.game and later.game.moves_made() > 0

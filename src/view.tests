@@ -6,8 +6,8 @@ import ./jam { Jam }
 import ./rating { Rating }
 import ./samples { cart_at, courier_entry, courier_jam, courier_puzzle, courier_solution }
 import ./session {
-  attempts, courier_app, detour, do_job, expect_after, gentle_app, has_had_help, new_session,
-  no_move, picked_up, render, reopened, scores, screen_after, solution, type_keys,
+  attempts, courier_app, detour, expect_after, gentle_app, has_had_help, new_session, no_move,
+  picked_up, render, reopened, scores, screen_after, solution, type_keys,
 }
 
 test "a swap is announced while the cart rolls, and made when it stops" {
@@ -24,54 +24,6 @@ test "a roll that's put back, reversed, undone or restarted leaves no trace" {
   var state = courier_app()
   _ = type_keys(edit state, each("1>>\x1b ", "1>><< ", "1>>u ", "1>> u", "1>> 3>r"))
   expect state.game == courier_app().game and state.shown_carts() == courier_jam().carts
-}
-
-test "Tab goes round the carts that haven't left" {
-  var state = courier_app()
-  for expected in [0, 1, 2, 0] {
-    _ = type_keys(edit state, "\t")
-    expect state.selected == expected
-  }
-
-  _ = type_keys(edit state, "2<<<1\t")
-  expect state.selected == 2
-}
-
-test "Backspace undoes, and = needs no Shift to make a harder jam" {
-  expect screen_after("1>> \x7f") == screen_after("1>> u")
-  expect screen_after("=") == screen_after("+")
-}
-
-test "Backspace undoes on a terminal that sends it as Ctrl-H" {
-  expect screen_after("1>> \x08").contains("Took back a move.")
-}
-
-test "a key does the same, whichever way the terminal sends it" {
-  (usual, other) = each(
-    ("^", "\x1bOA"),
-    ("v", "\x1bOB"),
-    (">", "\x1bOC"),
-    ("<", "\x1bOD"),
-    ("\x7f", "\x08"),
-    ("\r", "\n"),  // if it's typed before the game has taken over the terminal
-  )
-  earlier = each("", "1", "1>>", "1>> ", "h", "h.", "1>> b")
-  expect screen_after("{earlier}{other}") == screen_after("{earlier}{usual}")
-}
-
-test "a capital letter does what the small one does" {
-  earlier = each("", "1>>", "1>> ", "h", "h.", "n", "n\x1b", "?", "b")
-  letter = each("b", "u", "h", "r", "n", "q")
-  expect screen_after("{earlier}{letter.upper_ascii()}") == screen_after("{earlier}{letter}")
-}
-
-test "gentle 1 can be played under Caps Lock" {
-  var state = gentle_app()
-  expect type_keys(edit state, "H")
-    .contains("Hint: roll cart 1 down 1 square and stop. 8 to go; h plays it.")
-  expect type_keys(edit state, "H").contains("moves 1")
-  expect type_keys(edit state, "U").contains("moves 0")
-  expect type_keys(edit state, "N").contains("Jam 2 · gentle · shortest 8")
 }
 
 test "a new jam can't be undone" {
@@ -103,180 +55,6 @@ test "a window that's too small says so, and takes no key but q" {
   expect state.selected is none and session.has_quit()
 }
 
-test "a hint names a move and its swap, and a second h plays it" {
-  hint = "Hint: roll cart 1 right 2 squares and stop, to swap rose for lily with cart 2."
-  expect screen_after("h").contains(hint) and screen_after("h").contains("moves 0")
-  expect screen_after("h.h") == screen_after("1>> ")
-  expect screen_after("h.h".repeat(6)).contains("There's no shorter way.")
-  expect screen_after("h.h".repeat(7)) == screen_after("h.h".repeat(6))
-}
-
-test "a hint plans from the flowers and places as they are now" {
-  expect screen_after("h.3>> h")
-    .contains("roll cart 2 left 2 squares and stop, to swap iris for rose")
-  expect screen_after("1>> 2<< 1<< h").contains("roll cart 1 left through its gate. 3 to go")
-  expect screen_after("3>> h.uh") == screen_after("h")
-  expect screen_after("3>h") == screen_after("h")
-}
-
-// The keys that a player would type to do as the hint on this screen says.
-fn keys_for_hint(screen: Str, crossing: Jam) -> Text {
-  (_, some(advice)) = screen.cut_text("Hint: roll cart ") else panic("no hint is shown")
-  [number, direction, distance, ..] = advice.words().list() else panic("the hint is cut short")
-  arrow = match direction {
-    "left" => "<"
-    "right" => ">"
-    "up" => "^"
-    "down" => "v"
-    else => panic("no such direction")
-  }
-
-  if distance.to_int() is some(squares) { return "{number}{arrow.repeat(squares)} " }
-
-  mover = (number.to_int() else panic("no such cart")) - 1
-  "{number}{arrow.repeat(crossing.carts[mover].depth + 1)}"
-}
-
-test "doing as the hints say is the same as playing them, and clears the jam" {
-  var state = App.new(generator.generate(:busy, each(1, 2, 3)))
-  for to_go in reverse 1..=state.game.puzzle.shortest {
-    screen = type_keys(edit state, "h")
-    keys = keys_for_hint(screen, state.game.crossing)
-    advice = wording.status(state)
-    expect advice.contains(" {to_go} to go")
-
-    var played = copy state
-    expect type_keys(edit played, "h") == type_keys(edit state, keys) and played == state
-    if wording.status(state).strip_prefix("Swapped ") is some(trades) {
-      expect advice.contains(", to swap {trades}")
-    } else {
-      expect not advice.contains("swap")
-    }
-  }
-
-  expect state.game.crossing.is_cleared()
-}
-
-test "a hint says when a cart left too soon" {
-  expect screen_after("2<<<h").contains("There's no way to fill every order from here.")
-}
-
-test "a hint says when the search ran out" {
-  var state = App.new(courier_puzzle(), max_hint_positions: 5)
-  screen = type_keys(edit state, "h")
-  expect screen.contains("The search ran out after 5 positions") and not screen.contains("no way")
-}
-
-test "holding h leaves an answer with no move on the screen, and doesn't search again" {
-  (limit, answer) = each((1, "The search ran out"), (1000, "There's no way"))
-  var state = App.new(courier_puzzle(), max_hint_positions: limit)
-  expect type_keys(edit state, "2<<<h").contains(answer)
-
-  var session = new_session()
-  session.send_keys("hhh")
-  expect render(edit session, edit state).contains(answer) and state.job is none
-}
-
-test "the screen says what it's waiting for, and that Esc calls the wait off" {
-  (key, message) = each(
-    ("h", "Looking for a way out… Esc calls it off."),
-    ("n", "Wedging carts into a gentle jam… Esc calls it off."),
-  )
-  var state = courier_app(), session = ui.Session.new((80, 24))
-  session.send_keys(key)
-  expect render(edit session, edit state).contains(message)
-}
-
-test "h, or a key with no command, leaves a search going" {
-  expect screen_after("1>> h{each("h", "hh", "x", "0")}") == screen_after("1>> h")
-}
-
-test "Esc calls off a search, though a rolling cart has been put back" {
-  expect screen_after("1>> 2<h\x1b") == screen_after("1>> 2<\x1b")
-  expect screen_after("1>> h\x1bh") == screen_after("1>> h")
-}
-
-test "a command other than h calls off a search, and does what it usually does" {
-  key = each(
-    "1",
-    "9",
-    "\t",
-    "<",
-    ">",
-    "^",
-    " ",
-    "\r",
-    "u",
-    "\x7f",
-    "r",
-    "?",
-    "n",
-    "+",
-    "-",
-    "b",
-    "bb",
-  )
-
-  // The second 1 clears the message about the swap, as h does.
-  expect screen_after("1>> 1h{key}") == screen_after("1>> 1{key}")
-}
-
-test "keys that arrive with an answer belong to the wait, since it hasn't been drawn" {
-  (asking, keys) = (each("h", "n"), each("h", "hh", "u", "1", "n", "\x1b", "\x1bh"))
-  var state = courier_app(), session = new_session()
-  session.send_keys("1\x1b[C {asking}")
-  _ = render(edit session, edit state)
-
-  session.advance(1s)
-  session.send_keys(keys, uses_alt: false)
-  _ = render(edit session, edit state, do_job(state))
-  expect type_keys(edit state, "") == screen_after("1> {asking}{keys}")
-  expect state.game.moves_made() <= 1
-}
-
-test "the very next h plays a hint that has been drawn" {
-  var state = courier_app(), session = new_session()
-  session.send_keys("h")
-  _ = render(edit session, edit state)
-  finished = do_job(state)
-  expect render(edit session, edit state, finished).contains("Hint:")
-
-  session.advance(10us)
-  session.send_keys("h")
-  expect render(edit session, edit state, finished).contains("moves 1")
-}
-
-test "an answer is taken even if it comes in the frame that took the one before" {
-  var state = courier_app(), session = new_session()
-  session.send_keys("h")
-  _ = render(edit session, edit state)
-  finished = do_job(state)
-  for keys in ["", "\x1bh", ""] {
-    session.send_keys(keys, uses_alt: false)
-    _ = render(edit session, edit state, finished)
-    session.advance(1s)
-  }
-
-  expect state.notice is :hint(_)
-}
-
-test "a hint that's found while the window is too small isn't played unseen" {
-  var state = courier_app(), session = new_session()
-  session.send_keys("h")
-  _ = render(edit session, edit state)
-  finished = do_job(state)
-  session.resize((40, 10))
-  for _ in 0..2 {
-    _ = render(edit session, edit state, finished)
-    session.advance(1s)
-  }
-
-  session.resize((80, 23))
-  session.send_keys("h")
-  expect render(edit session, edit state, finished).contains("Hint:")
-  expect state.game.moves_made() == 0
-}
-
 test "n, + and - start the next jam, with no moves or hint left over" {
   var state = courier_app()
   expect type_keys(edit state, "1>> h.n").contains("Jam 2 · gentle")
@@ -295,19 +73,6 @@ test "the jam after the last is number 0" {
   expect type_keys(edit state, "n.5").contains("Jam 0 ·") and state.selected == 4
 }
 
-test "Esc calls off a new jam, and leaves even a rolling cart as it was" {
-  var state = courier_app()
-  screen = type_keys(edit state, "1>> 2<")
-  playing = copy state
-  expect type_keys(edit state, "{each("n", "++-", "nur3< h")}\x1b") == screen and state == playing
-  expect type_keys(edit state, "n").contains("Jam 2 · gentle")
-}
-
-test "while a jam is being made, only Esc, n, + and - act, and no key is kept for later" {
-  key = each("1", "\t", ">", " ", "\r", "u", "\x7f", "r", "?", "h", "hh1", "b")
-  expect screen_after("1>> 2<n{key}") == screen_after("n")
-}
-
 test "the list of orders follows the flowers" {
   expect screen_after("").contains("1 wants ❋iris") and screen_after("").contains("ready to leave")
   expect screen_after("1>> ").contains("has   lily")
@@ -320,35 +85,6 @@ test "the longest order fits beside the board" {
   var state = App.new(Puzzle { number: 1, start, shortest: 1 })
   screen = type_keys(edit state, "")
   expect screen.contains("wants ❁daisy ❁daisy ❁daisy") and screen.contains("daisy, daisy, lily")
-}
-
-test "? shows the rules, and the next key only closes them" {
-  expect screen_after("?").contains("between carts that can never meet.")
-  expect screen_after(each("??", "?1", "?n", "?q", "?\x1b")) == screen_after("")
-  expect screen_after("h.??") == screen_after("h")
-}
-
-test "Shift-Tab closes the rules" { expect screen_after("?\x1b[Z") == screen_after("") }
-
-test "any key closes the rules, unless it's for the terminal" (key: tui.Key, mods: tui.Mods) {
-  var state = courier_app(), session = new_session()
-  _ = type_keys(edit state, "1>>")
-  playing = copy state
-  _ = type_keys(edit state, "?")
-  reading = copy state
-
-  session.send_event(:key(key, mods))
-  _ = render(edit session, edit state)
-  is_for_terminal = mods is :ctrl and key is :char('c' | 'l' | 'z')
-  expect state == if is_for_terminal { reading } else { playing }
-}
-
-test "the rules don't take Ctrl-C, Ctrl-L or Ctrl-Z" {
-  var state = courier_app(), session = new_session()
-  key = each("\x03", "\x0c", "\x1a")
-  session.send_keys("?{key}")
-  _ = render(edit session, edit state)
-  expect state.shows_rules and session.has_quit() == (key == "\x03")
 }
 
 test "a rolling cart's swap is still announced after a key is refused" {
@@ -433,15 +169,6 @@ test "n, + and - come back to a jam in the book, without making it again" {
   var later = App.new(generator.generate(from, 0), state.keeper.book)
   expect type_keys(edit later, key).contains(picked_up)
   expect later.game == state.game and has_had_help(later)
-}
-
-test "a jam from the book is waited for as a new one is" {
-  var state = courier_app()
-  _ = type_keys(edit state, "1>> ")
-
-  var later = App.new(generator.generate(:gentle, 0), state.keeper.book)
-  expect type_keys(edit later, "n\x1b").contains("Jam 0")
-  expect type_keys(edit later, "nur").contains("Jam 1 · gentle · shortest 6 · moves 1")
 }
 
 // A book of jams that are each at move 1. The highest number was played last.

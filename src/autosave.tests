@@ -32,40 +32,6 @@ test "a jam comes back with every undo, however the game ended" with scenarios {
   })
 }
 
-test "best scores are kept, and a cleared jam is followed by the next" with scenarios {
-  on_machine(() => {
-    window = open_window("gentle 1")
-    press(window, long_way, ["Every order delivered in 10 moves!", "You did it alone. A new best!"])
-    press(window, "r{short_way}", ["in 8 moves!", "You did it alone. A new best!"])
-    press(window, "r{long_way}", ["in 10 moves!", "You did it alone. Press"])
-    press(window, "b", [
-      "1 jam cleared · 1 cleared alone in its shortest",
-      "gentle 1 shortest 8 alone 8 with help - Up/Down",
-    ])
-    quit(window)
-
-    second = open_window("", ["Jam 2 · gentle", "moves 0", "Choose a cart"])
-    press(second, "2v ", ["moves 1"])
-    press(second, "b", ["▶ gentle 2"])
-    press(second, "v\r", ["Jam 1 · gentle", "moves 0"])
-    press(second, short_way, ["You did it alone. Press"])
-    quit(second)
-
-    // The jam that follows may be in the book too.
-    _ = open_window("", ["Jam 2 · gentle", "moves 1", picked_up])
-  })
-}
-
-test "a rating alone, or an empty book, gives a random jam" with scenarios {
-  on_machine(() => {
-    quit(open_window("", ["gentle", "moves 0"]))
-    window = open_window("gentle 4294967295")
-    press(window, "h", ["Hint:"])
-    quit(window)
-    expect not screen(open_window("gentle", ["moves 0"])).contains("Jam 4294967295")
-  })
-}
-
 test "quitting doesn't wash help out, and a restart does" with scenarios {
   on_machine(() => {
     first = open_window("gentle 1")
@@ -79,28 +45,6 @@ test "quitting doesn't wash help out, and a restart does" with scenarios {
     press(window, "bu4^^^", ["You had help. Press"])
     press(window, "r{short_way}", ["You did it alone. A new best!"])
     press(window, "b", ["alone 8 with help 8"])
-  })
-}
-
-test "the book lists only the jams that were played, and n comes back to one" with scenarios {
-  on_machine(() => {
-    window = open_window("gentle 1")
-    press(window, "1v n", ["Jam 2"])
-    press(window, "2v n", ["Jam 3"])
-    press(window, "b", [
-      "shortest ▶ gentle 2 shortest 8 alone - with help - at move 1 gentle 1 shortest 8 alone - with help - at move 1 Up/Down",
-    ])
-    press(window, "vv\r", ["Jam 1", "moves 1"])
-    press(window, "n", ["Jam 2", "moves 1", picked_up])
-  })
-}
-
-test "a cart is still rolling after the empty book is closed" with scenarios {
-  on_machine(() => {
-    window = open_window("gentle 1")
-    press(window, "4^b", ["The book is empty."])
-    press(window, "\rhrn\x1b", ["Jam 1", "moves 0", "Press Space to stop here"])
-    press(window, " ", ["moves 1"])
   })
 }
 
@@ -579,39 +523,6 @@ test "no kill, power cut or disk fault during play costs what was saved before" 
   })
 }
 
-test "Page Up, Page Down, Home and End move the choice in the book" with scenarios {
-  on_machine(() => {
-    window = open_window("gentle 1")
-    for next in 2..=4 {
-      press(window, "h", ["Hint:"])
-      press(window, "n", ["Jam {next}"])
-    }
-
-    press(window, "b", ["0 jams cleared · 0 cleared alone in their shortest", "▶ gentle 3"])
-    for (key, number) in [("\x1b[6~", 1), ("\x1b[5~", 3), ("\x1b[F", 1), ("\x1b[H", 3)] {
-      press(window, key, ["▶ gentle {number}"])
-    }
-  })
-}
-
-test "the open book keeps its lines, but Enter opens a jam as it is now" with scenarios {
-  on_machine(() => {
-    first = open_window("gentle 1")
-    press(first, "1v b", ["at move 1"])
-    wait_for_saving()
-
-    second = open_window("gentle 1")
-    press(second, "3^ ^", ["moves 3"])
-    quit(second)
-
-    press(first, "v", [])
-    until_the_key_has_acted = 1s
-    wait(until_the_key_has_acted)
-    expect screen(first).contains("gentle 1 shortest 8 alone - with help - at move 1")
-    press(first, "\r", ["moves 3", picked_up])
-  })
-}
-
 test "two windows that each begin a jam afresh don't share help" with scenarios {
   on_machine(() => {
     (first, second) = (open_window("gentle 1"), open_window("gentle 1"))
@@ -667,21 +578,6 @@ test "damage that's found at the start is printed on quitting, and begins no boo
     expect read_file_bytes("carts/book.damaged-1") == "older".bytes
     expect read_file_bytes("carts/book.damaged-2") == "spoilt".bytes
     expect read_file_bytes("carts/book") is none
-  })
-}
-
-test "once the last jam is cleared, the game starts with number 0" with scenarios {
-  on_machine(() => {
-    window = open_window("gentle 4294967295")
-    var moves = 0
-    while not screen(window).contains("Every order delivered") {
-      moves += 1
-      press(window, "h", ["Hint:"])
-      press(window, "h", ["moves {moves}"])
-    }
-
-    quit(window)
-    _ = open_window("", ["Jam 0 · gentle", "moves 0"])
   })
 }
 

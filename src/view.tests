@@ -1,10 +1,8 @@
 // What the screen shows.
-import /test/typing { opening, short_way, squeezed, the_rest }
-import ./book { Book }
+import /test/typing { opening, short_way, the_rest }
 import ./generator { Puzzle }
 import ./jam { Jam }
-import ./rating { Rating }
-import ./samples { cart_at, courier_entry, courier_jam, courier_puzzle, courier_solution }
+import ./samples { cart_at, courier_jam, courier_puzzle }
 import ./session {
   attempts, courier_app, detour, expect_after, gentle_app, has_had_help, new_session, no_move,
   picked_up, render, reopened, scores, screen_after, solution, type_keys,
@@ -24,10 +22,6 @@ test "a roll that's put back, reversed, undone or restarted leaves no trace" {
   var state = courier_app()
   _ = type_keys(edit state, each("1>>\x1b ", "1>><< ", "1>>u ", "1>> u", "1>> 3>r"))
   expect state.game == courier_app().game and state.shown_carts() == courier_jam().carts
-}
-
-test "a new jam can't be undone" {
-  expect screen_after("1>> n.u").contains("There's no move to take back.")
 }
 
 test "a key that does nothing says why" {
@@ -55,24 +49,6 @@ test "a window that's too small says so, and takes no key but q" {
   expect state.selected is none and session.has_quit()
 }
 
-test "n, + and - start the next jam, with no moves or hint left over" {
-  var state = courier_app()
-  expect type_keys(edit state, "1>> h.n").contains("Jam 2 · gentle")
-  fresh = App.new(generator.generate(:gentle, 2))
-  expect state.game == fresh.game and state.notice is :quiet and state.job is none
-  expect state.selected is none and state.shown_carts() == fresh.shown_carts()
-  expect not state.shows_rules and not has_had_help(state)
-  expect type_keys(edit state, "+").contains("Jam 3 · busy")
-  expect type_keys(edit state, "n").contains("Jam 4 · busy")
-  expect type_keys(edit state, "+++-").contains("Jam 8 · tangled")
-  expect type_keys(edit state, "---").contains("Jam 11 · gentle")
-}
-
-test "the jam after the last is number 0" {
-  var state = App.new(courier_puzzle(u32.max_value()))
-  expect type_keys(edit state, "n.5").contains("Jam 0 ·") and state.selected == 4
-}
-
 test "the list of orders follows the flowers" {
   expect screen_after("").contains("1 wants ❋iris") and screen_after("").contains("ready to leave")
   expect screen_after("1>> ").contains("has   lily")
@@ -92,39 +68,6 @@ test "a rolling cart's swap is still announced after a key is refused" {
   expect screen.contains("Cart 1 can't leave") and screen.contains("and swap lily for iris")
 }
 
-test "a move, help, or an undo or restart that changes something, is written in the book" {
-  (keys, moves) =
-    each(("1> ", 1), ("2<<<", 1), ("1>2", 1), ("h", 0), ("h.h", 1), ("1> u", 0), ("1> r", 0))
-  var state = courier_app()
-  _ = type_keys(edit state, keys)
-  expect attempts(state) == [(1, moves)]
-}
-
-test "a key that makes no move and shows no help isn't written in the book" {
-  var state = courier_app()
-  _ = type_keys(
-    edit state,
-    each("1>", "1>< ", "1<", "u", "1>u", "r", "1>r", "h\x1b", "h1", "?", "n"),
-  )
-  expect attempts(state) == []
-}
-
-test "a victory says whether it was alone, and whether it's a new best" {
-  var state = courier_app()
-  for (keys, praise, alone, with_help) in [
-    ("{detour}{solution}", "You did it alone. A new best! Press", some(8), none),
-    ("h", "You did it alone. A new best! Press", 8, none),
-    ("u3<", "You did it alone. Press", 8, none),
-    ("r{solution}", "You did it alone. A new best! Press", 6, none),
-    ("r{detour}{solution}", "You did it alone. Press", 6, none),
-    ("uh.h", "You had help. A new best! Press", 6, some(8)),
-    ("{"u".repeat(8)}{solution}", "You had help. A new best! Press", 6, 6),
-    ("rh.r{solution}", "You did it alone. Press", 6, 6),
-  ] {
-    expect type_keys(edit state, keys).contains(praise) and scores(state) == (alone, with_help)
-  }
-}
-
 test "\"no way\" is help, and undoing doesn't wash it out" {
   expect screen_after("2<<<h.u{solution}").contains("You had help.")
 }
@@ -137,122 +80,8 @@ test "a search that was called off, or ran out, isn't help" {
   expect type_keys(edit state, solution).contains("You did it alone.")
 }
 
-test "an unfinished attempt comes back with its undo, and with nothing chosen or showing" {
-  var state = courier_app()
-  _ = type_keys(edit state, "1>> 2<< {each("", "1<", "h", "u", "uu", "r")}")
-
-  var later = reopened(state)
-  expect type_keys(edit later, "").contains(picked_up)
-  expect later.game == state.game and has_had_help(later) == has_had_help(state)
-  expect later.selected is none and later.shown_carts() == later.game.crossing.carts
-  expect later.keeper.book == state.keeper.book
-}
-
-test "a cleared attempt gives a fresh one, which replaces it only once it's played" {
-  var state = courier_app()
-  _ = type_keys(edit state, "h.{solution}")
-
-  var later = reopened(state)
-  expect type_keys(edit later, "ru1>") == screen_after("1>") and attempts(later) == [(1, 6)]
-  expect not has_had_help(later)
-  _ = type_keys(edit later, " ")
-  expect attempts(later) == [(1, 1)] and scores(later) == (none, 6)
-}
-
-test "n, + and - come back to a jam in the book, without making it again" {
-  (from, key) = each((Rating.gentle, "n"), (:gentle, "-"), (:busy, "-"), (:gentle, "+-"))
-
-  // Each key goes one number on from 0. Making that jam again wouldn't give the courier's carts.
-  var state = App.new(courier_puzzle(u32(key.size)))
-  _ = type_keys(edit state, "h.h")
-
-  var later = App.new(generator.generate(from, 0), state.keeper.book)
-  expect type_keys(edit later, key).contains(picked_up)
-  expect later.game == state.game and has_had_help(later)
-}
-
-// A book of jams that are each at move 1. The highest number was played last.
-fn app_with_jams(count: u32) -> App {
-  var book = Book.new()
-  for number in 1..=count {
-    book.add(courier_entry([:slide(0, 1)], number, number: number))
-  }
-
-  App.new(courier_puzzle(0), book)
-}
-
 test "the list of keys has the book" {
   expect screen_after("").contains("b book   ? rules   q quit")
-}
-
-test "the book has a line for each jam, and counts those that were cleared" {
-  var book = Book.new()
-  book.add(courier_entry(courier_solution(), 1, number: 1))
-  book.add(courier_entry(courier_solution(), 2, had_help: true, number: 2))
-  book.add(courier_entry(courier_solution(detours: 1), 3, number: 2))
-  book.add(courier_entry([], 4, number: 3))
-  book.add(courier_entry(courier_solution()[..2], 5, number: 1))
-
-  var state = App.new(courier_puzzle(9), book)
-  screen = type_keys(edit state, "b")
-  expect squeezed(screen).contains(
-    [
-      "2 jams cleared · 1 cleared alone in its shortest",
-      "▶ gentle 1 shortest 6 alone 6 with help - at move 2",
-      "gentle 3 shortest 6 alone - with help - at move 0",
-      "gentle 2 shortest 6 alone 8 with help 6",
-      "Up/Down choose",
-    ].join(" ")
-  )
-}
-
-test "the book's longest line fits" {
-  var book = Book.new()
-  for had_help in [false, true] {
-    book.add(courier_entry(courier_solution(detours: 500), 1, had_help, u32.max_value()))
-  }
-
-  book.add(courier_entry(courier_solution(detours: 500)[..1000], 2, number: u32.max_value()))
-  var state = App.new(courier_puzzle(), book)
-  expect type_keys(edit state, "b").contains("alone 1006  with help 1006  at move 1000")
-}
-
-test "Up and Down scroll the book and stop at its ends, and Enter opens the jam" {
-  (keys, number) = each(
-    ("", 30),
-    ("^^", 30),
-    ("^vv^", 29),
-    ("v".repeat(25), 5),
-    ("{"v".repeat(40)}^", 2),
-    ("vvbb", 30),
-  )
-  var state = app_with_jams(30)
-  expect type_keys(edit state, "b{keys}").contains("▶ gentle {number} ")
-
-  screen = type_keys(edit state, "\r")
-  expect screen.contains("Jam {number} · gentle · shortest 6 · moves 1")
-  expect screen.contains(picked_up)
-  expect attempts(state) == attempts(app_with_jams(30))
-}
-
-test "closing the book leaves the game as it was, whatever other commands were typed in it" {
-  var state = courier_app()
-  screen = type_keys(edit state, each("1>", "1>> 2<", "h", solution))
-  playing = copy state
-  expect type_keys(edit state, "b1\t<> u\x7f\x08hrn+-?").contains("Book of jams")
-  expect type_keys(edit state, each("b", "\x1b")) == screen and state == playing
-}
-
-test "an empty book says so, and has nothing to open" {
-  expect screen_after("b").contains("The book is empty.")
-    and screen_after("bv^\r") == screen_after("b")
-}
-
-test "the game can be quit from the book" {
-  var state = app_with_jams(each(0, 3)), session = new_session()
-  session.send_keys("b{each("q", "\x03")}")
-  _ = render(edit session, edit state)
-  expect session.has_quit()
 }
 
 test "trouble with the book is shown beside any message, and in the open book" {

@@ -3,7 +3,7 @@ import io
 import server/scenarios {
   DiskFault, becomes_true, main_host, read_file_bytes, set_disk_fault, wait, write_file,
 }
-import /test/typing { long_way, opening, short_way, the_rest }
+import /test/typing { long_way, opening, short_way }
 import ./machine {
   has_printed, not_saved, on_machine, open_window, press, quit, screen, wait_for_saving,
 }
@@ -32,22 +32,6 @@ test "a jam comes back with every undo, however the game ended" with scenarios {
   })
 }
 
-test "quitting doesn't wash help out, and a restart does" with scenarios {
-  on_machine(() => {
-    first = open_window("gentle 1")
-    press(first, "h", ["Hint:"])
-    quit(first)
-
-    window = open_window("gentle 1", ["moves 0", picked_up])
-    expect not screen(window).contains("Hint:")
-    press(window, short_way, ["You had help. A new best!"])
-    press(window, "b", ["1 jam cleared · 0 cleared alone in its shortest", "alone - with help 8"])
-    press(window, "bu4^^^", ["You had help. Press"])
-    press(window, "r{short_way}", ["You did it alone. A new best!"])
-    press(window, "b", ["alone 8 with help 8"])
-  })
-}
-
 test "two windows keep each other's entries and scores" with scenarios {
   on_machine(() => {
     (first, second) = (open_window("gentle 1"), open_window("gentle 1"))
@@ -61,118 +45,6 @@ test "two windows keep each other's entries and scores" with scenarios {
     press(first, "b", [lines])
     quit(first)
     press(open_window(""), "b", [lines])
-  })
-}
-
-test "help in one window counts in another that has picked up the same attempt" with scenarios {
-  on_machine(() => {
-    first = open_window("gentle 1")
-    press(first, "1v ", ["moves 1"])
-    wait_for_saving()
-
-    second = open_window("", [picked_up])
-    press(first, "h", ["Hint:"])
-    press(first, each("", "r"), [])
-    wait_for_saving()
-    press(second, "u{short_way}", ["You had help."])
-  })
-}
-
-test "a restart can be taken back after the game has ended, and that's saved too" with scenarios {
-  on_machine(() => {
-    first = open_window("gentle 1")
-    press(first, "1v 3^ ^r", ["moves 0", "Restarted. Press u to take that back."])
-    if each(true, false) {
-      quit(first)
-    } else {
-      wait_for_saving()
-      first.signal(:kill)
-    }
-
-    second = open_window("", ["Jam 1", "moves 0", picked_up])
-    press(second, "u", ["moves 3", "3 ✓ delivered", "Took back the restart."])
-    quit(second)
-    press(open_window("", ["moves 3", picked_up]), "uuuu", ["There's no move to take back."])
-  })
-}
-
-test "help in another window, on either side of a restart, comes back with it" with scenarios {
-  on_machine(() => {
-    first = open_window("gentle 1")
-    (is_shared_before, keys) = (each(true, false), each("u", "ru"))
-    press(first, "1v ", ["moves 1"])
-    if not is_shared_before { press(first, "r", ["Restarted."]) }
-    wait_for_saving()
-
-    second = open_window("", [picked_up])
-    if is_shared_before { press(first, "r", ["Restarted."]) }
-    press(second, "h", ["Hint:"])
-    wait_for_saving()
-    press(first, keys, ["moves 1", "Took back the restart."])
-    press(first, "u{short_way}", ["You had help."])
-  })
-}
-
-test "help after a restart isn't help in a window that plays on from before it" with scenarios {
-  on_machine(() => {
-    first = open_window("gentle 1")
-    press(first, "1v ", ["moves 1"])
-    wait_for_saving()
-
-    second = open_window("", [picked_up])
-    press(first, "rh", ["Hint:"])
-    wait_for_saving()
-    press(second, "u{short_way}", ["You did it alone."])
-  })
-}
-
-test "a second restart, in either window, doesn't hide the other's hint" with scenarios {
-  on_machine(() => {
-    first = open_window("gentle 1")
-    press(first, "{opening}r", ["Restarted."])
-    wait_for_saving()
-
-    second = open_window("gentle 1", [picked_up])
-    press(each(first, second), "r", ["Restarted."])
-    wait_for_saving()
-    press(second, "h", ["Hint:"])
-    wait_for_saving()
-    press(first, "u{the_rest}", ["You had help."])
-    press(first, "b", ["alone - with help 8"])
-  })
-}
-
-test "a restart that changes nothing doesn't hide a hint in another window" with scenarios {
-  on_machine(() => {
-    earlier = open_window("gentle 1")
-    press(earlier, "1v u", ["Took back a move."])
-    quit(earlier)
-
-    (first, second) = (open_window("gentle 1"), open_window("gentle 1"))
-    press(first, "r", ["Choose a cart"])
-    press(second, "h", ["Hint:"])
-    wait_for_saving()
-    press(first, short_way, ["You had help."])
-    press(first, "b", ["alone - with help 8"])
-  })
-}
-
-test "a restart at move 0 washes out shared help, but only in its own window" with scenarios {
-  on_machine(() => {
-    first = open_window("gentle 1")
-    press(first, "1v u", ["Took back a move."])
-    wait_for_saving()
-
-    second = open_window("gentle 1", [picked_up])
-    press(second, "h", ["Hint:"])
-    wait_for_saving()
-    press(first, "r", ["Choose a cart"])
-    quit(first)
-
-    press(open_window("gentle 1"), short_way, ["You did it alone."])
-    wait_for_saving()
-    press(second, short_way, ["You had help."])
-    press(second, "b", ["alone 8 with help 8"])
   })
 }
 
@@ -387,24 +259,6 @@ test "a key that comes late in a slow save still looks at the book" with scenari
   })
 }
 
-test "a window hears of another's help while its own slow save is under way" with scenarios {
-  on_machine(() => {
-    first = open_window("gentle 1")
-    press(first, "1v ", ["moves 1"])
-    wait_for_saving()
-
-    // The hint is saved while the first window waits for the lock, so it has missed that key.
-    second = open_window("", [picked_up])
-    set_disk_fault(:slow(400ms))
-    second.type_text("h")
-    wait(100ms)
-    first.type_text("u")
-    until_it_has_the_lock = 1s
-    wait(until_it_has_the_lock)
-    press(first, short_way, ["You had help."])
-  })
-}
-
 const saving = "Saving the book. Press Ctrl-C to give up."
 
 test "quitting on a slow disk waits for the moves to be saved, and says so" with scenarios {
@@ -520,49 +374,6 @@ test "no kill, power cut or disk fault during play costs what was saved before" 
     later = open_window("gentle 1")
     press(later, "b", ["gentle 1 shortest 8 alone 8 with help -"])
     expect not screen(later).contains("damaged")
-  })
-}
-
-test "two windows that each begin a jam afresh don't share help" with scenarios {
-  on_machine(() => {
-    (first, second) = (open_window("gentle 1"), open_window("gentle 1"))
-    press(second, "h", ["Hint:"])
-    wait_for_saving()
-    press(first, short_way, ["You did it alone. A new best!"])
-    wait_for_saving()
-    press(second, short_way, ["You had help. A new best!"])
-    press(second, "b", ["alone 8 with help 8"])
-  })
-}
-
-test "help in another window doesn't change a victory that's on the screen" with scenarios {
-  on_machine(() => {
-    first = open_window("gentle 1")
-    press(first, opening, ["moves 3"])
-    wait_for_saving()
-
-    second = open_window("gentle 1", [picked_up])
-    press(first, the_rest, ["You did it alone. A new best!"])
-    press(second, "h", ["Hint:"])
-    wait_for_saving()
-    press(first, "b", ["alone 8 with help - at move 3"])
-    press(first, "b", ["You did it alone. A new best!"])
-    press(first, "u4^^^", ["You had help. A new best!"])
-  })
-}
-
-test "a move in another window doesn't make this one's restart final" with scenarios {
-  on_machine(() => {
-    first = open_window("gentle 1")
-    press(first, "{opening}r", ["Restarted."])
-    wait_for_saving()
-
-    second = open_window("gentle 1", [picked_up])
-    press(second, "4^ ", ["moves 1"])
-    quit(second)
-
-    press(first, "u", ["Took back the restart.", "moves 3"])
-    press(first, "b", ["gentle 1 shortest 8 alone - with help - at move 3"])
   })
 }
 

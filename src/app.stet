@@ -107,7 +107,7 @@ pub fn App.hand_over_play(edit self) -> Book? { @keeper.hand_over() }
 
 pub fn App.perform(edit self, command: Command) {
   claim has_responded(old self, command, self)
-  claim has_kept_book(old self, self, may_restart: command is :restart)
+  claim has_kept_book(old self, command, self)
 
   // No move is played that wasn't offered, and calling off a wait costs nothing.
   claim if command is :hint and old @notice is not :hint(_) { @game == old @game }
@@ -136,7 +136,7 @@ pub fn App.perform(edit self, command: Command) {
 fn App.obey(edit self, command: Command) {
   require @reading is none, @job is none or command is :new_jam(_)
   claim has_obeyed(old self, command, self)
-  claim has_kept_book(old self, self, may_restart: command is :restart)
+  claim has_kept_book(old self, command, self)
 
   // A hint goes with any command that could move a cart, so it can't go stale.
   last_notice = replace(edit @notice, :quiet)

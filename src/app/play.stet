@@ -31,7 +31,7 @@ fn App.pending_slide(self) -> Move? { :slide(try @selected, try @rolled_to) }
 fn App.choose(edit self, index: Size) {
   require @job is none
   claim has_obeyed(old self, :choose(index), self)
-  claim has_kept_book(old self, self, may_restart: false)
+  claim has_booked_play(old self, self)
 
   if index >= @game.crossing.carts.size {
     @notice = :no_such_cart(index)
@@ -46,7 +46,7 @@ fn App.choose(edit self, index: Size) {
 fn App.choose_next(edit self) {
   require @job is none
   claim has_stopped(old self, self)
-  claim has_kept_book(old self, self, may_restart: false)
+  claim has_booked_play(old self, self)
 
   count = @game.crossing.carts.size
   first = if @selected is some(current) { current + 1 } else { 0 }
@@ -59,7 +59,7 @@ fn App.choose_next(edit self) {
 fn App.roll(edit self, direction: Direction) {
   require @notice is :quiet and @job is none
   claim has_rolled(old self, direction, self)
-  claim has_kept_book(old self, self, may_restart: false)
+  claim has_booked_play(old self, self)
 
   mover = @selected else return
   Cart { heading, depth, .. } = @game.crossing.carts[mover]
@@ -78,14 +78,14 @@ fn App.roll(edit self, direction: Direction) {
 fn App.stop(edit self) {
   require @job is none
   claim has_stopped(old self, self)
-  claim has_kept_book(old self, self, may_restart: false)
+  claim has_booked_play(old self, self)
 
   if @pending_slide() is some(move) { @play(move) }
 }
 
 fn App.play(edit self, move: Move) {
   require @job is none
-  claim has_kept_book(old self, self, may_restart: false)
+  claim has_booked_play(old self, self)
   claim if is_legal(old @game.crossing.carts, move) {
     has_played(old @game, move, @game)
   } else {
@@ -111,7 +111,7 @@ fn App.play(edit self, move: Move) {
 fn App.undo(edit self) {
   require @job is none
   claim has_obeyed(old self, :undo, self)
-  claim has_kept_book(old self, self, may_restart: false)
+  claim has_booked_play(old self, self)
 
   if @rolled_to.take() is not none { return }
   if @game.undo() {
@@ -126,7 +126,7 @@ fn App.undo(edit self) {
 
 fn App.restart(edit self) {
   claim has_obeyed(old self, :restart, self)
-  claim has_kept_book(old self, self, may_restart: true)
+  claim has_booked_restart(old self, self)
 
   @keeper.restart(@game)
   self = App.at_start(@game.puzzle, @keeper, @max_hint_positions)

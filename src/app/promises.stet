@@ -156,21 +156,47 @@ spec fn has_responded(before: App, command: Command, after: App) -> Bool {
   }
 }
 
-// Whatever changes the attempt is written in the book, which loses nothing, and any other command
-// leaves no trace. Only a restart washes help out. What a restart threw away is kept until the game
-// changes.
-spec fn has_kept_book(before: App, after: App, may_restart: Bool) -> Bool {
-  (was, now) = (before.keeper, after.keeper)
-  may_wash_out = may_restart and was.has_had_help(before.game.puzzle)
-  loses_nothing(was.book, now.book)
-    and (may_restart or now.is_marked_as_helped() or not was.is_marked_as_helped())
-    and (may_restart
-      or now.thrown_away() == if after.game == before.game { was.thrown_away() } else { none })
-    and if after.game != before.game or (may_wash_out and now != was) {
-      now.has_written(after.game)
-    } else {
-      now == was
-    }
+// What each command does to the book.
+spec fn has_kept_book(before: App, command: Command, after: App) -> Bool {
+  if command is :restart {
+    has_booked_restart(before, after)
+  } else {
+    has_booked_play(before, after)
+  }
+}
+
+// The rules for every command but a restart.
+spec fn has_booked_play(before: App, after: App) -> Bool {
+  loses_nothing(before.keeper.book, after.keeper.book)
+    and has_written_any_change(before, after)
+    and has_kept_help(before, after)
+    and has_kept_restart_until_a_change(before, after)
+}
+
+// A restart that washes help out may be written in the book, even if the game is the same.
+spec fn has_booked_restart(before: App, after: App) -> Bool {
+  had_help = before.keeper.has_had_help(before.game.puzzle)
+  loses_nothing(before.keeper.book, after.keeper.book)
+    and (has_written_any_change(before, after)
+      or (had_help and after.keeper.has_written(after.game)))
+}
+
+// A change to the game is written in the book, and a command that makes none leaves no trace.
+spec fn has_written_any_change(before: App, after: App) -> Bool {
+  if after.game == before.game {
+    after.keeper == before.keeper
+  } else {
+    after.keeper.has_written(after.game)
+  }
+}
+
+spec fn has_kept_help(before: App, after: App) -> Bool {
+  if before.keeper.is_marked_as_helped() { after.keeper.is_marked_as_helped() }
+}
+
+spec fn has_kept_restart_until_a_change(before: App, after: App) -> Bool {
+  after.keeper.thrown_away()
+    == if after.game == before.game { before.keeper.thrown_away() } else { none }
 }
 
 // A search gives an answer and costs no move, and a new jam is the one that was asked for.

@@ -78,3 +78,16 @@ test "the rules don't take Ctrl-C, Ctrl-L or Ctrl-Z" {
   _ = render(edit session, edit state)
   expect state.shows_rules and session.has_quit() == (key == "\x03")
 }
+
+test "Ctrl-Q doesn't quit, and q quits a window that's too small even if the rules were showing" {
+  var state = courier_app(), session = new_session()
+  session.send_keys("\x11?")
+  _ = render(edit session, edit state)
+  expect state.shows_rules and not session.has_quit()
+
+  session.resize((40, 10))
+  _ = render(edit session, edit state)
+  session.send_keys("q")
+  _ = render(edit session, edit state)
+  expect session.has_quit()
+}

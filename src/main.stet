@@ -13,6 +13,7 @@ import ./background { Desk, Work }
 import ./book { Book, JamName, name_of }
 import ./book_file { BookFile }
 import ./generator
+import ./keys
 import ./patience { KeyWaits, Patience }
 import ./quitting { LastSave, Progress }
 import ./rating { Rating }
@@ -45,7 +46,7 @@ fn run_view(take app: App) -> ui.Ending {
   ui.run(edit app, options, (edit draft, edit provider) => with ui.View = edit provider {
     // A refresh on the way out would put back a book that the player has just deleted.
     ui.intercept_keys(event => {
-      if not view.quits(draft, event) { autosave.refresh() }
+      if not keys.press_of(event).is_way_out(draft.shows_rules) { autosave.refresh() }
       false
     })
 

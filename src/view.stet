@@ -1,10 +1,11 @@
-// What the screen shows, and what each key does.
+// What the screen shows, and which page takes the keys.
 import extra/term_ui as ui
 import extra/tui { Style }
-import ./app { App, Command, Reading }
+import ./app { App, Reading }
 import ./board
 import ./book_page
 import ./jobs { Finished }
+import ./keys { press_of }
 import ./orders
 import ./shelf { Condition }
 import ./wording
@@ -12,34 +13,8 @@ import ./wording
 const page_width = 80
 const page_height = 23
 
-const bindings: List<(tui.Key, Command)> = [
-  (:left, :roll(:left)),
-  (:right, :roll(:right)),
-  (:up, :roll(:up)),
-  (:down, :roll(:down)),
-  (:tab, :choose_next),
-  (:char(' '), :stop),
-  (:enter, :stop),
-  (:escape, :put_back),
-  (:char('u'), :undo),
-  (:char('U'), :undo),
-  (:backspace, :undo),
-  (:char('h'), :hint),
-  (:char('H'), :hint),
-  (:char('r'), :restart),
-  (:char('R'), :restart),
-  (:char('?'), :toggle_rules),
-  (:char('b'), :open_book),
-  (:char('B'), :open_book),
-  (:char('n'), :new_jam(:same)),
-  (:char('N'), :new_jam(:same)),
-  (:char('+'), :new_jam(:harder)),
-  (:char('='), :new_jam(:harder)),
-  (:char('-'), :new_jam(:easier)),
-]
-
 // This runs again after every key or timer, so only a handler may change the state.
-pub fn show(edit state: App, finished: Finished?, book: Condition) {
+pub fn show(edit state: App, finished: Finished?, condition: Condition) {
   ui.with_size((columns, rows) => {
     if columns < page_width or rows < page_height {
       ui.text(
@@ -48,21 +23,20 @@ pub fn show(edit state: App, finished: Finished?, book: Condition) {
     } else {
       ui.column(
         padding: ((columns - page_width) / 2, (rows - page_height) / 2),
-        () => page(edit state, finished, book),
+        () => page(edit state, finished, condition),
       )
     }
   })
 
-  if ui.is_pressed(:char('q')) or ui.is_pressed(:char('Q')) { ui.quit() }
+  ui.on_event(event => {
+    if press_of(event) is not :quit { return false }
+    ui.quit()
+    true
+  })
 }
 
-// While the rules are showing, q only closes them.
-pub fn quits(state: App, event: tui.Event) -> Bool {
-  event is :key(:char('c'), :ctrl) or (event is :key(:char('q' | 'Q'), _) and not state.shows_rules)
-}
-
-fn page(edit state: App, finished: Finished?, book: Condition) {
-  if state.reading is some(reading) { return open_book(edit state, reading, book) }
+fn page(edit state: App, finished: Finished?, condition: Condition) {
+  if state.reading is some(reading) { return show_book(edit state, reading, condition) }
 
   if finished is some(work) and state.job == work.job {
     // Keys that have already been typed are handled before this frame is painted, and they belong
@@ -70,31 +44,35 @@ fn page(edit state: App, finished: Finished?, book: Condition) {
     // fires after the frame and before any later key. A delay of 0 would fire at once.
     var answered = copy state
     answered.finish_job(work)
-    draw(answered, book)
+    draw(answered, condition)
     if ui.after("answer drawn", 1us) { state = answered }
   } else {
-    draw(state, book)
+    draw(state, condition)
   }
 
-  handle_keys(edit state)
+  ui.on_event(event => {
+    state.perform(press_of(event).game_command() else return false)
+    true
+  })
+
   if state.shows_rules { rules_dialog(edit state) }
 }
 
-fn open_book(edit state: App, reading: Reading, book: Condition) {
+fn show_book(edit state: App, reading: Reading, condition: Condition) {
   ui.column(height: :fixed(page_height), () => {
     chosen = book_page.show(reading)
     if chosen != reading.chosen { state.browse(:choose_line(chosen)) }
-    warning_line(book)
+    warning_line(condition)
     ui.label("Up/Down choose   Enter open   Esc or b close   q quit", style: Style { dim: true })
   })
 
-  if ui.is_pressed(:enter) or ui.is_pressed(:char('j'), mods: :ctrl) { state.browse(:open_chosen) }
-  for key in [tui.Key.escape, :char('b'), :char('B')] {
-    if ui.is_pressed(key) { state.browse(:close) }
-  }
+  ui.on_event(event => {
+    state.browse(press_of(event).book_command() else return false)
+    true
+  })
 }
 
-fn draw(state: App, book: Condition) {
+fn draw(state: App, condition: Condition) {
   title_line(state)
   carts = state.shown_carts()
   ui.row(height: :fixed(board.height), gap: 1, () => {
@@ -105,14 +83,14 @@ fn draw(state: App, book: Condition) {
     ui.column(width: :fill, () => orders.show(carts, state.selected))
   })
 
-  footer(wording.status(state), carts.size, book)
+  footer(wording.status(state), carts.size, condition)
 }
 
 // Few messages need three rows. If one does and there's a warning too, the list of keys gives way.
-fn footer(message: Str, cart_count: Size, book: Condition) {
+fn footer(message: Str, cart_count: Size, condition: Condition) {
   ui.column(height: :fixed(5), () => {
     ui.text(message, style: Style { bold: true })
-    warning_line(book)
+    warning_line(condition)
     ui.column(height: :fill, style: Style { dim: true }, () => {
       ui.spacer()
       ui.label("1-{cart_count}/Tab choose   Arrows roll   Space stop   Esc put back   u undo")
@@ -121,8 +99,8 @@ fn footer(message: Str, cart_count: Size, book: Condition) {
   })
 }
 
-fn warning_line(book: Condition) {
-  if wording.warning(book) is some(warning) {
+fn warning_line(condition: Condition) {
+  if wording.warning(condition) is some(warning) {
     ui.label(warning, style: Style { color: :red, bold: true })
   }
 }
@@ -134,8 +112,7 @@ fn rules_dialog(edit state: App) {
   })
 
   ui.intercept_keys(event => {
-    // Interrupting, redrawing and suspending are left to term_ui.
-    if event is not :key(_, _) or event is :key(:char('c' | 'l' | 'z'), :ctrl) { return false }
+    if not press_of(event).closes_rules() { return false }
     state.perform(:toggle_rules)
     true
   })
@@ -150,18 +127,4 @@ fn title_line(state: App) {
       "Jam {puzzle.number} · {puzzle.rating()} · shortest {puzzle.shortest} · moves {state.game.moves_made()}"
     )
   })
-}
-
-fn handle_keys(edit state: App) {
-  for (key, command) in bindings {
-    if ui.is_pressed(key) { state.perform(command) }
-  }
-
-  // Some terminals send Backspace as Ctrl-H, and an Enter that's typed ahead arrives as Ctrl-J.
-  if ui.is_pressed(:char('h'), mods: :ctrl) { state.perform(:undo) }
-  if ui.is_pressed(:char('j'), mods: :ctrl) { state.perform(:stop) }
-
-  for index, digit in "123456789".bytes {
-    if ui.is_pressed(:char(Char(digit))) { state.perform(:choose(index)) }
-  }
 }

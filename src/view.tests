@@ -69,7 +69,7 @@ test "the list of keys has the book" {
 }
 
 test "trouble with the book is shown beside any message, and in the open book" {
-  (book, warning) = each(
+  (condition, warning) = each(
     (
       Condition { saving: :failing },
       "The book isn't being saved. You can play on, and it will keep trying.",
@@ -90,7 +90,7 @@ test "trouble with the book is shown beside any message, and in the open book" {
   )
   var state = courier_app(), session = new_session()
   usual = type_keys(edit state, each("", "h", "1>> 2<< 1<<<", solution, "b", "1> b"))
-  screen = render(edit session, edit state, condition: book)
+  screen = render(edit session, edit state, condition: condition)
   expect screen.contains(warning) and usual.lines().all(line => screen.contains(line))
 }
 

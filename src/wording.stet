@@ -58,9 +58,9 @@ pub fn status(state: App) -> Text {
   if state.notice is :quiet { offer } else { "{news(state)}\n{offer}" }
 }
 
-pub fn warning(book: Condition) -> Text? {
+pub fn warning(condition: Condition) -> Text? {
   damage = "The book was damaged and has been set aside."
-  match (book.was_set_aside, book.saving) {
+  match (condition.was_set_aside, condition.saving) {
     (false, :keeping_up) => none
     (false, :behind) => "Saving is behind, so the last few moves aren't in the book yet."
     (false, :failing) => "The book isn't being saved. You can play on, and it will keep trying."

@@ -51,6 +51,22 @@ pub spec fn Bookkeeper.has_written(self, game: Game) -> Bool {
     and kept.latest.thrown_away == @thrown_away()
 }
 
+// A score only ever changes to this game, once it's finished, and to "alone" only without help.
+spec fn has_scored_fairly(before: Bookkeeper, game: Game, after: Bookkeeper) -> Bool {
+  was = before.book.entry_for(game.puzzle)
+  now = after.book.entry_for(game.puzzle) else return false
+  (is_won, is_helped) = (game.crossing.is_cleared(), after.is_marked_as_helped())
+  (now.best_alone == (was?.best_alone)
+      or (is_won and not is_helped and now.best_alone == game.moves))
+    and (now.best_with_help == (was?.best_with_help)
+      or (is_won and is_helped and now.best_with_help == game.moves))
+    and after.last_play?.is_new_best
+      == (now.best_alone != was?.best_alone or now.best_with_help != was?.best_with_help)
+    and if is_won {
+      is_no_worse(if is_helped { now.best_with_help } else { now.best_alone }, game.moves)
+    }
+}
+
 // Continues this jam's latest attempt if that's unfinished. Otherwise it begins a new one, and
 // returns none.
 pub fn Bookkeeper.pick_up(edit self, puzzle: Puzzle) -> Game? {
@@ -82,23 +98,7 @@ pub fn Bookkeeper.record(edit self, game: Game, shows_help: Bool = false) {
   claim if (old self).is_marked_as_helped() or shows_help { @is_marked_as_helped() }
   claim loses_nothing(old @book, @book) and @has_written(game)
   claim @thrown_away() == if game.past.size > 0 { none } else { (old self).thrown_away() }
-
-  // A score only ever changes to this game, once it's finished, and to "alone" only without help.
-  spec was = (old @book).entry_for(game.puzzle)
-  spec is_won = game.crossing.is_cleared()
-  claim @book.entry_for(game.puzzle) is some(now)
-    and (now.best_alone == (was?.best_alone)
-      or (is_won and not @is_marked_as_helped() and now.best_alone == game.moves))
-    and (now.best_with_help == (was?.best_with_help)
-      or (is_won and @is_marked_as_helped() and now.best_with_help == game.moves))
-    and @last_play?.is_new_best
-      == (now.best_alone != was?.best_alone or now.best_with_help != was?.best_with_help)
-    and if is_won {
-      is_no_worse(
-        if @is_marked_as_helped() { now.best_with_help } else { now.best_alone },
-        game.moves,
-      )
-    }
+  claim has_scored_fairly(old self, game, self)
 
   var attempt = @new_attempt(game)
   if @last_play is some(last) { attempt.begun_at = last.attempt.begun_at }
@@ -109,6 +109,8 @@ pub fn Bookkeeper.record(edit self, game: Game, shows_help: Bool = false) {
 // Begins and records a new attempt in place of this game, unless that would change nothing. If it
 // has no moves, an earlier restart can still be taken back.
 pub fn Bookkeeper.restart(edit self, game: Game) {
+  claim self == old self or has_scored_fairly(old self, Game.new(game.puzzle), self)
+
   had_help = @has_had_help(game.puzzle)
   if game.moves_made() == 0 and not had_help { return }
 
